@@ -8,6 +8,9 @@ pub type Line = Int where 0 <= it <= max_side
 
 pub type Side = Int where 1 <= it <= max_side and it.is_power_of_two()
 
+// Where two lines cross. It also names the cell to its southeast.
+pub data Point { x: Line, y: Line }
+
 // The cells from `left` and `top` up to, but not including, `right` and `bottom`.
 pub data Rect { left: Line, top: Line, right: Line, bottom: Line }
   where left <= right and top <= bottom
