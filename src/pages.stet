@@ -1,0 +1,79 @@
+// Moves Quads to and from numbered pages, and checks each page that it reads.
+import crc
+import cursor
+import io
+import ./encoding
+import ./tree { Link, PageRef, Quad }
+
+// The smallest page has room for a Quad with four Links, so any tree can be cut to fit.
+pub type PageSize = Int where 256 <= it <= 65536 and it.is_power_of_two()
+
+pub port Pages {
+  read(number: u32) -> List<u8> fails io.Error | Damaged
+}
+
+pub port PageChanges {
+  page_size() readonly -> PageSize
+
+  // Finds a place for a whole page, and returns its number.
+  add(bytes: [u8]) -> u32 fails io.Error | Damaged | MapFull
+  free(number: u32)
+}
+
+// Every page number is in use.
+pub data MapFull {}
+
+pub data Damaged { page: u32, problem: Problem }
+
+pub table Problem | description: LogLine {
+  missing         | "is missing"
+  wrong_checksum  | "has the wrong checksum"
+  malformed       | "isn't laid out as it should be"
+  wrong_areas     | "doesn't have the areas that its parent records"
+}
+
+pub fn read_checked(page: PageRef) -> List<u8> {
+  claim if succeeds { crc.crc32c(0, result) == page.checksum }
+
+  bytes = Pages.read(page.number)
+  if crc.crc32c(0, bytes) != page.checksum {
+    fail Damaged { page: page.number, problem: :wrong_checksum }
+  }
+
+  bytes
+}
+
+// Pads the contents to a whole page, and returns its checksum.
+pub fn seal(edit contents: List<u8>, size: PageSize) -> u32 {
+  require contents.size <= size
+
+  contents.grow_to(size, 0)
+  crc.crc32c(0, contents)
+}
+
+pub fn load(link: Link) -> Quad {
+  claim if succeeds { result.side == link.side and result.areas() == link.areas }
+
+  bytes = read_checked(link.page)
+  var input = cursor.new(bytes)
+  quad = encoding.read_quad(edit input, link.side) catch _ {
+    fail Damaged { page: link.page.number, problem: :malformed }
+  }
+
+  if quad.areas() != link.areas {
+    fail Damaged { page: link.page.number, problem: :wrong_areas }
+  }
+
+  quad
+}
+
+// Puts the Quad on a new page.
+pub fn save(quad: Quad) -> Link {
+  claim if succeeds { result.side == quad.side and result.areas == quad.areas() }
+
+  var bytes = List<u8>()
+  encoding.put_quad(edit bytes, quad)
+  checksum = seal(edit bytes, PageChanges.page_size())
+  number = PageChanges.add(bytes)
+  Link { page: PageRef { number, checksum }, side: quad.side, areas: quad.areas() }
+}
