@@ -1,4 +1,6 @@
 // Slow and obvious versions of the rules, which the tests compare with the real code.
+import random
+import ./cover { Cover }
 import ./grid { Point }
 
 // Few lines, so that generated corners often coincide or line up.
@@ -25,4 +27,42 @@ pub fn is_inside(corners: [Point], x: Int, y: Int) -> Bool {
   }
 
   inside
+}
+
+// Large enough to take several levels of the smallest pages.
+pub const side = 128
+pub type GridLine = Int where 0 <= it <= side
+pub data Spot { x: GridLine, y: GridLine }
+pub type Shape = List<Spot> where it.size >= 3
+pub data Stroke { shape: Shape, cover: Cover }
+
+pub fn Stroke.polygon(self) -> List<Point> { @shape.map(spot => Point { x: spot.x, y: spot.y }) }
+
+// Generated corners tend to be near 0, so these are spread over the whole map.
+pub fn scattered_strokes(seed: Size, count: Int) -> List<Stroke> {
+  var rng = random.new(seed), strokes = List<Stroke>()
+  for _ in 0..count {
+    var shape = List<Spot>()
+    for _ in 0..3 + rng.below(6) {
+      shape.push(Spot { x: rng.below(side + 1), y: rng.below(side + 1) })
+    }
+
+    strokes.push(Stroke { shape, cover: Cover.all[rng.below(4)] })
+  }
+
+  strokes
+}
+
+// A map with a value for every cell.
+pub data Grid { cells: List<Cover> = List.filled(side * side, Cover.meadow) }
+
+pub fn Grid.at(self, x: Int, y: Int) -> Cover { @cells[y * side + x] }
+
+pub fn Grid.paint(edit self, stroke: Stroke) {
+  polygon = stroke.polygon()
+  for y in 0..side {
+    for x in 0..side {
+      if is_inside(polygon, x, y) { @cells[y * side + x] = stroke.cover }
+    }
+  }
 }
