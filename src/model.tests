@@ -1,7 +1,7 @@
 // Slow and obvious versions of the rules, which the tests compare with the real code.
 import random
 import ./cover { Cover }
-import ./grid { Point }
+import ./grid { Point, Rect }
 
 // Few lines, so that generated corners often coincide or line up.
 pub const small_side = 16
@@ -65,4 +65,13 @@ pub fn Grid.paint(edit self, stroke: Stroke) {
       if is_inside(polygon, x, y) { @cells[y * side + x] = stroke.cover }
     }
   }
+}
+
+pub fn Grid.count(self, cover: Cover, rect: Rect) -> Int {
+  var cells = 0
+  for y in rect.top..rect.bottom {
+    for x in rect.left..rect.right { cells += Int(@at(x, y) == cover) }
+  }
+
+  cells
 }
