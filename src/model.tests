@@ -75,3 +75,17 @@ pub fn Grid.count(self, cover: Cover, rect: Rect) -> Int {
 
   cells
 }
+
+// Walks from cell to cell.
+pub fn Grid.patch_cells(self, x: Int, y: Int) -> Int {
+  var seen = List.filled(side * side, false), waiting: List<(Int, Int)> = [(x, y)], cells = 0
+  while waiting.pop() is some((a, b)) {
+    if not (0 <= a < side and 0 <= b < side) { continue }
+    if seen[b * side + a] or @at(a, b) != @at(x, y) { continue }
+    seen[b * side + a] = true
+    cells += 1
+    waiting.extend([(a - 1, b), (a + 1, b), (a, b - 1), (a, b + 1)])
+  }
+
+  cells
+}

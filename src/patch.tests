@@ -1,0 +1,51 @@
+import random
+import ./grid { max_side }
+import ./memory_pages { MemoryPages, paint_both }
+import ./model { points, scattered_strokes }
+import ./pages { PageChanges, Pages }
+import ./painting
+
+with Pages, PageChanges = MemoryPages {}
+
+fn with_box(take root: Tree, side: Side, cover: Cover, rect: Rect) -> Tree {
+  Rect { left, top, right, bottom } = rect
+  corners = points([(left, top), (right, top), (right, bottom), (left, bottom)])
+  painting.paint(root, side, corners, cover)
+}
+
+test "a patch has the cells that a walk from cell to cell finds" (seed: u16, strokes: u8) {
+  (root, expected) = paint_both(scattered_strokes(seed, strokes % 8))
+  var rng = random.new(seed)
+  for _ in 0..6 {
+    (x, y) = (rng.below(model.side), rng.below(model.side))
+    expect around(root, model.side, Point { x, y })
+      == Patch { cover: expected.at(x, y), cells: expected.patch_cells(x, y) }
+  }
+}
+
+test "ground that only touches at a corner is another patch" {
+  var root = with_box(:leaf(:meadow), 8, :scrub, Rect { left: 0, top: 0, right: 4, bottom: 4 })
+  root = with_box(root, 8, :scrub, Rect { left: 4, top: 4, right: 8, bottom: 8 })
+  expect around(root, 8, Point { x: each(3, 4), y: each(3, 4) }).cells == 16
+}
+
+test "a corridor that keeps crossing between pages is followed to its end" {
+  var root = Tree.leaf(:meadow)
+  for wall in 0..63 {
+    (left, top) = (wall % 2, 2 * wall + 1)
+    root = with_box(root, 128, :scrub, Rect { left, top, right: left + 127, bottom: top + 1 })
+  }
+
+  expect Pages.used.size > 10
+  expect around(root, 128, Point { x: 0, y: 0 }).cells == 128 * 128 - 63 * 127
+}
+
+test "the largest map is one patch, or one around an island" {
+  last = Point { x: max_side - 1, y: max_side - 1 }
+  expect around(:leaf(:wetland), max_side, last) == Patch { cover: :wetland, cells: 1 << 60 }
+
+  island = Rect { left: 1001, top: 77, right: 1004, bottom: 82 }
+  root = with_box(:leaf(:wetland), max_side, :woodland, island)
+  expect around(root, max_side, last).cells == (1 << 60) - 15
+  expect around(root, max_side, Point { x: 1003, y: 81 }) == Patch { cover: :woodland, cells: 15 }
+}
