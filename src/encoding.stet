@@ -29,7 +29,12 @@ pub fn put_root(edit out: List<u8>, root: Tree) {
   put_body(edit out, root)
 }
 
-pub fn put_page_ref(edit out: List<u8>, page: PageRef) {
+// Nothing refers to page 0, so that number stands for none.
+pub fn put_optional_page_ref(edit out: List<u8>, page: PageRef?) {
+  put_page_ref(edit out, page else PageRef { number: 0, checksum: 0 })
+}
+
+fn put_page_ref(edit out: List<u8>, page: PageRef) {
   out.put_le32(page.number)
   out.put_le32(page.checksum)
 }
@@ -69,7 +74,12 @@ pub fn read_root(edit input: Cursor, side: Side) -> Tree {
   read_body(edit input, code, side)
 }
 
-pub fn read_page_ref(edit input: Cursor) -> PageRef {
+pub fn read_optional_page_ref(edit input: Cursor) -> PageRef? {
+  page = read_page_ref(edit input)
+  if page.number == 0 { none } else { page }
+}
+
+fn read_page_ref(edit input: Cursor) -> PageRef {
   PageRef { number: input.le32(), checksum: input.le32() }
 }
 

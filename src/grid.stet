@@ -6,14 +6,35 @@ pub const max_side = 1 << 30
 // A line between cells. The cell (x, y) lies between the lines x and x + 1, and y and y + 1.
 pub type Line = Int where 0 <= it <= max_side
 
-pub type Side = Int where 1 <= it <= max_side and it.is_power_of_two()
+pub type Side = Int
+  where 1 <= it <= max_side and it.is_power_of_two(), "must be a power of two, up to 1073741824"
 
 // Where two lines cross. It also names the cell to its southeast.
 pub data Point { x: Line, y: Line }
 
+pub Point is Shown {
+  fn text(self) -> Text { "{@x},{@y}" }
+}
+
+pub Point is FromText {
+  misfit = "must be X,Y, with whole numbers from 0 to the map's side"
+
+  fn read(text: Str) -> Point? {
+    (x, y) = text.cut(',')
+    Point { x: try parse_line(x), y: try parse_line(try y) }
+  }
+}
+
+fn parse_line(digits: Str) -> Line? { Line.of(try digits.parse_digits(10)) }
+
 // The cells from `left` and `top` up to, but not including, `right` and `bottom`.
 pub data Rect { left: Line, top: Line, right: Line, bottom: Line }
   where left <= right and top <= bottom
+
+// The rectangle that has these opposite corners.
+pub fn Rect.between(a: Point, b: Point) -> Rect {
+  Rect { left: min(a.x, b.x), top: min(a.y, b.y), right: max(a.x, b.x), bottom: max(a.y, b.y) }
+}
 
 pub fn Rect.cells(self) -> Int { (@right - @left) * (@bottom - @top) }
 

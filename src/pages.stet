@@ -6,7 +6,8 @@ import ./encoding
 import ./tree { Link, PageRef, Quad }
 
 // The smallest page has room for a Quad with four Links, so any tree can be cut to fit.
-pub type PageSize = Int where 256 <= it <= 65536 and it.is_power_of_two()
+pub type PageSize = Int
+  where 256 <= it <= 65536 and it.is_power_of_two(), "must be a power of two, from 256 to 65536"
 
 pub port Pages {
   read(number: u32) -> List<u8> fails io.Error | Damaged
@@ -43,8 +44,8 @@ pub fn read_checked(page: PageRef) -> List<u8> {
   bytes
 }
 
-// Pads the contents to a whole page, and returns its checksum.
-pub fn seal(edit contents: List<u8>, size: PageSize) -> u32 {
+// Pads the contents with zeros, and returns their checksum.
+pub fn seal(edit contents: List<u8>, size: Size) -> u32 {
   require contents.size <= size
 
   contents.grow_to(size, 0)
