@@ -1,0 +1,35 @@
+import ./memory_pages { MemoryPages }
+import ./pages { Pages }
+
+with Pages = MemoryPages {}
+
+// A list page of this size holds 61 numbers, so a step can cross several.
+type Step = free(u8) | use(u8) | save
+
+test "each freed page is given out once, across saves" (steps: List<Step>) {
+  var list = FreeList.new(none), expected = Set<u32>(), next: u32 = 1
+  for step in [Step.free(62), :save, :free(63), :save] + steps {
+    match step {
+      :free(count) => for _ in 0..count {
+        list.push(next)
+        expected.add(next)
+        next += 1
+      }
+      :use(count) => for _ in 0..count {
+        number = list.pop() else break
+        expect expected.has(number)
+        _ = expected.swap_remove(number)
+        Pages.used[number] = List.filled(256, u8(0xff))  // Its new user writes over it.
+      }
+      :save => {
+        var written = Map<u32, List<u8>>()
+        list = FreeList.new(list.save(256, (number, bytes) => written.put(number, bytes)))
+        for number, bytes in written { Pages.used[number] = bytes }
+      }
+    }
+  }
+
+  var left = List<u32>()
+  while list.pop() is some(number) { left.push(number) }
+  expect left.sorted() == expected.keys().sorted()
+}
