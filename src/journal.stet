@@ -1,0 +1,112 @@
+// The redo journal, which makes a change to many pages happen whole or not at all.
+//
+// A change's pages go to `journal.draft`, and the map's own file isn't touched. Renaming the synced
+// draft to `journal` is the commit. So a draft means nothing, and a journal is always complete, and
+// one that doesn't match its checksum is damage and never a torn write. The journal's pages are
+// then copied into place, which can be done any number of times, and it's removed.
+//
+// A journal has the page size and the number of pages before the change, then each page after its
+// number, and then a checksum of all that. Each of those numbers takes four bytes.
+import crc
+import io
+import ./pages { PageSize }
+
+const number_bytes = 4
+const opening_bytes = 2 * number_bytes
+const buffer_bytes = 1 << 18
+
+pub data DamagedJournal {}
+
+fn draft_path(folder: Path) -> Path { "{folder}/journal.draft" }
+pub fn path(folder: Path) -> Path { "{folder}/journal" }
+
+pub type Draft { folder: Path, file: io.File, unwritten: List<u8>, checksum: u32 = 0 }
+
+// The draft gets the permissions of the file `beside`.
+pub fn Draft.start(folder: Path, beside: Path, page_size: PageSize, old_page_count: u32) -> Draft {
+  discard_draft(folder)
+  var opening = List<u8>()
+  opening.put_le32(u32(page_size))
+  opening.put_le32(old_page_count)
+  Draft { folder, file: io.create_new(draft_path(folder), replacing: beside), unwritten: opening }
+}
+
+pub fn discard_draft(folder: Path) { io.remove(draft_path(folder), durable: false) }
+
+pub fn Draft.add(edit self, number: u32, page: [u8]) {
+  @unwritten.put_le32(number)
+  @unwritten.extend(page)
+  if @unwritten.size >= buffer_bytes {
+    @file.add(@unwritten)
+    @checksum = crc.crc32c(@checksum, @unwritten)
+    @unwritten.clear()
+  }
+}
+
+// Once this returns, the change survives a power cut.
+pub fn Draft.commit(take self) {
+  claim before io.rename(_, _, _) { io.File.sync returned _ }
+  claim if succeeds { io.rename(durable: true) returned _ }
+
+  @unwritten.put_le32(crc.crc32c(@checksum, @unwritten))
+  @file.add(@unwritten)
+  @file.sync()
+  (take @file).close()
+  io.rename(draft_path(@folder), path(@folder))
+}
+
+// A committed change, which may or may not have reached the map's file.
+pub type Journal {
+  folder: Path,
+  file: io.File,
+  page_size: PageSize,
+  old_page_count: u32,
+  positions: Map<u32, Int>,  // where each page is in the journal
+}
+
+// Checks the whole journal, or returns none if there isn't one.
+pub fn open(folder: Path) -> Journal? {
+  file = io.open(path(folder)) catch io.Error { reason: :missing, .. } { return none }
+  opening = read_part(file, 0, opening_bytes)
+  page_size = PageSize.of(opening.load_le32(0)) else fail DamagedJournal {}
+  end = file.size() - number_bytes
+
+  var positions = Map<u32, Int>(), checksum = crc.crc32c(0, opening), at = opening_bytes
+  while at < end {
+    record = read_part(file, at, number_bytes + page_size)
+    positions[record.load_le32(0)] = at + number_bytes
+    checksum = crc.crc32c(checksum, record)
+    at += record.size
+  }
+
+  if read_part(file, at, number_bytes).load_le32(0) != checksum { fail DamagedJournal {} }
+  Journal { folder, file, page_size, old_page_count: opening.load_le32(number_bytes), positions }
+}
+
+fn read_part(file: io.File, at: Int, size: Int) -> List<u8> {
+  file.read_exact(at, size) else fail DamagedJournal {}
+}
+
+// The new contents of a page, or none if the change leaves it alone.
+pub fn Journal.page(self, number: u32) -> List<u8>? {
+  read_part(@file, try @positions.get(number), @page_size)
+}
+
+// Copies the pages into the map's file, and removes the journal.
+pub fn Journal.apply(take self, target: io.File) {
+  claim before io.File.write_at(_, _, _) { io.sync returned _ }
+  claim before io.remove(_, _) { io.File.sync returned _ }
+
+  // Whoever committed it may have been killed before its name was durable.
+  io.sync(@folder)
+
+  // If an earlier try's sync failed, the blocks that it added may never be saved, even if they're
+  // written again. So they're cut off, and added anew.
+  target.resize(@old_page_count * @page_size)
+  for number, at in @positions {
+    target.write_at(number * @page_size, read_part(@file, at, @page_size))
+  }
+
+  target.sync()
+  io.remove(path(@folder))
+}

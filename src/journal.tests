@@ -1,0 +1,48 @@
+import system { FakeDisk }
+
+with Fs, Disk, FileInfo, FileControl = FakeDisk.new()
+
+fn page_of(byte: u8) -> List<u8> { List.filled(256, byte) }
+
+// Starts a change to a file of two pages, which replaces one and adds another.
+fn draft_change() -> Draft {
+  io.make_folders("m")
+  io.save("m/pages", page_of(1) + page_of(2))
+  var draft = Draft.start("m", "m/pages", 256, 2)
+  draft.add(2, page_of(9))
+  draft.add(0, page_of(7))
+  draft
+}
+
+test "a change counts from its commit, and reaches the file when it's applied" {
+  draft = draft_change()
+  expect open("m") is none
+
+  draft.commit()
+  journal = open("m") else panic("it was committed")
+  expect journal.page(0) == page_of(7) and journal.page(1) is none
+  expect io.read("m/pages") == page_of(1) + page_of(2)
+
+  journal.apply(io.open_to_write("m/pages"))
+  expect io.read("m/pages") == page_of(7) + page_of(2) + page_of(9)
+  expect io.list_names("m") == ["pages"]
+}
+
+test "a change that's larger than the buffer reads back" {
+  var draft = draft_change()
+  for number in 3..3000 { draft.add(u32(number), page_of(u8(number % 251))) }
+  draft.commit()
+  journal = open("m") else panic("it was committed")
+  for number in 3..3000 {
+    expect journal.page(u32(number)) == page_of(u8(number % 251))
+  }
+}
+
+test "a journal that's changed or cut anywhere is refused" {
+  draft_change().commit()
+  var bytes = io.read("m/journal")
+  at = each(0..8 + 2 * 260 + 4)
+  if each(true, false) { bytes[at] ^= 1 } else { bytes.truncate(at) }
+  io.save("m/journal", bytes)
+  expect open("m") fails DamagedJournal {}
+}
