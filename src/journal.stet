@@ -9,7 +9,7 @@
 // number, and then a checksum of all that. Each of those numbers takes four bytes.
 import crc
 import io
-import ./pages { PageSize }
+import ./pages { Damaged, PageSize }
 
 const number_bytes = 4
 const opening_bytes = 2 * number_bytes
@@ -89,7 +89,9 @@ fn read_part(file: io.File, at: Int, size: Int) -> List<u8> {
 
 // The new contents of a page, or none if the change leaves it alone.
 pub fn Journal.page(self, number: u32) -> List<u8>? {
-  read_part(@file, try @positions.get(number), @page_size)
+  at = try @positions.get(number)
+  page = @file.read_exact(at, @page_size) else fail Damaged { page: number, problem: :missing }
+  page
 }
 
 // Copies the pages into the map's file, and removes the journal.

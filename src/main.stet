@@ -6,13 +6,16 @@ import system
 import ./cover { Cover }
 import ./grid { Point, Rect, Side }
 import ./header { NotAMap }
-import ./pages { Damaged, PageSize }
+import ./journal { DamagedJournal }
+import ./pages { Damaged, MapFull, PageSize }
+import ./polygon { Polygon }
 import ./store { NoMap, OffTheMap }
 
 // Keeps a map of land cover in a folder. A point is X,Y, counted in cells from the northwest.
 type Command =
-  | create(map: cli.File, NewMap)  // make a map that's all one cover
+  | create(map: cli.File, NewMap)                         // make a map that's all one cover
   // total each cover between two corners, or on the whole map
+  | paint(map: cli.File, cover: Cover, corners: Polygon)  // give a polygon this cover
   | area(map: cli.File, corners: Corners)
   | patch(map: cli.File, cell: Point)  // measure the connected patch that has this cell
 
@@ -30,11 +33,21 @@ NewMap is cli.Cli { cover as "--cover" }
 fn run(command: Command) {
   match command {
     :create(map, new) => store.create(map.path(), new.side, new.cover, new.page_size)
+    :paint(map, cover, corners) => paint(map.path(), corners, cover)
     :area(map, corners) => print_areas(map.path(), corners)
     :patch(map, cell) => {
       patch = store.open(map.path()).patch(cell)
       Console.print("{patch.cover.name} {patch.cells}")
     }
+  }
+}
+
+fn paint(folder: Path, polygon: Polygon, cover: Cover) {
+  painted = store.paint(folder, polygon, cover)
+  cells = painted.changed_cells
+  Console.print("{cells} {if cells == 1 { "cell" } else { "cells" }} changed to {cover.name}")
+  if painted.delay is some(e) {
+    io.print_error("landcover: the polygon is saved, but it's still in the journal: {e}")
   }
 }
 
@@ -58,6 +71,8 @@ fn main() -> u8 {
       NoMap(e) => report(1, "there's no map in {e.folder}")
       NotAMap(_) => report(1, "that isn't a map in a format that this version reads")
       Damaged(e) => report(1, "the map is damaged: page {e.page} {e.problem.description}")
+      DamagedJournal(_) => report(1, "the map is damaged: its journal has the wrong checksum")
+      MapFull(_) => report(1, "the map has run out of page numbers")
     }
   }
 

@@ -1,5 +1,8 @@
 // These tests run the real main on a simulated machine.
-import server/scenarios { CommandResult, check_all_or_nothing, run_command, write_file }
+import server/scenarios {
+  CommandResult, check_all_or_nothing, check_concurrent, main_host, read_file_bytes, run_command,
+  write_file,
+}
 
 fn with_tool(scene: fn()) { scenarios.run(main, autostart: false, scene) }
 
@@ -62,4 +65,94 @@ test "mistakes are refused" with scenarios {
 
 test "whatever fails, a map is made whole or not at all" with scenarios {
   with_tool(() => check_all_or_nothing("create m --side 8", reads: ["area m"]))
+}
+
+test "a painted polygon is there for the next command" with scenarios {
+  with_tool(() => {
+    _ = output("create m --side 8")
+    expect output("paint m scrub 0,0 8,0 8,8") == "36 cells changed to scrub\n"
+    expect output("paint m wetland 0,3 8,3 8,4 0,4") == "8 cells changed to wetland\n"
+    expect output("paint m wetland 0,3 1,3 1,5 0,5") == "1 cell changed to wetland\n"
+    expect output("area m") == totals(24, 0, 9, 31)
+    expect output("area m 0,0 4,4") == totals(3, 0, 4, 9)
+    expect output("patch m 7,0") == "scrub 21\n"
+    expect output("patch m 7,7") == "scrub 10\n"
+
+    expect run_command("paint m scrub 0,0 9,0 0,8")
+      == failure(2, "9,0 is off the map, which is 8 cells on a side")
+    expect run_command("paint m scrub 0,0 8,8").exit_code == 2
+    expect run_command("paint m tarmac 0,0 8,0 8,8").exit_code == 2
+    expect run_command("paint n scrub 0,0 8,0 8,8") == failure(1, "there's no map in n")
+    expect output("area m") == totals(24, 0, 9, 31)
+  })
+}
+
+// Makes a map with a few pages in its tree, and a few that are free.
+fn make_busy_map() {
+  _ = output("create m --side 64 --page-size 256")
+  _ = output("paint m woodland 1,1 63,9 5,30 60,62 3,50")
+  _ = output("paint m wetland 0,31 64,31 64,64 0,64")
+}
+
+const queries: List<Text> = ["area m", "area m 3,3 61,45", "patch m 63,0"]
+
+// Polygons that make the file grow, rewrite one path of it, and free every page.
+table Edit | arguments: Str {
+  grow     | "paint m scrub 0,0 64,5 2,20 63,40 1,63 30,3"
+  touch    | "paint m scrub 9,9 10,9 10,10 9,10"
+  clear    | "paint m scrub 0,0 64,0 64,64 0,64"
+}
+
+test "whatever fails, a polygon is complete or absent" with scenarios {
+  arguments = each(Edit.all).arguments
+  with_tool(() => {
+    make_busy_map()
+    check_all_or_nothing(arguments, reads: queries)
+  })
+}
+
+test "two commands at once act as if one ran after the other" with scenarios {
+  other = each("paint m woodland 64,0 64,64 7,40", "area m 3,3 61,45", "patch m 63,0")
+  paints_first = each(true, false)
+  with_tool(() => {
+    make_busy_map()
+    paint = Edit.grow.arguments
+    if paints_first {
+      check_concurrent(paint, other, reads: queries)
+    } else {
+      check_concurrent(other, paint, reads: queries)
+    }
+  })
+}
+
+test "freed pages are used again" with scenarios {
+  with_tool(() => {
+    make_busy_map()
+    var sizes = Set<Int>()
+    for _ in 0..4 {
+      _ = output(Edit.clear.arguments)
+      _ = output("paint m meadow 0,0 64,5 2,20 63,40 1,63 30,3")
+      sizes.add(pages_file().size)
+    }
+
+    expect sizes.size == 1
+  })
+}
+
+fn pages_file() -> List<u8> { read_file_bytes("m/pages") else panic("the map was made") }
+
+test "a polygon that the file has no room for is read from the journal until there is"
+    with scenarios {
+  with_tool(() => {
+    _ = output("create m --side 8")
+    main_host().edit_disk(disk => disk.free_bytes = 10_000)
+    painted = run_command("paint m scrub 0,0 8,0 8,8")
+    expect painted.exit_code == 0 and painted.stderr.contains("still in the journal")
+    expect output("area m") == totals(28, 0, 0, 36) and output("patch m 7,0") == "scrub 36\n"
+    expect run_command("paint m wetland 0,7 1,7 1,8 0,8").exit_code == 1
+
+    main_host().edit_disk(disk => disk.free_bytes = 1_000_000)
+    _ = output("paint m wetland 0,7 1,7 1,8 0,8")
+    expect output("area m") == totals(27, 0, 1, 36) and read_file_bytes("m/journal") is none
+  })
 }

@@ -1,36 +1,58 @@
-// A map on disk. It's a folder, whose file `pages` has the header and then the other pages.
+// A map on disk. It's a folder with the file `pages`, and a journal while a change is under way.
+//
+// Queries never write. If a journal was left behind, they read its pages in place of the file's,
+// and the next paint applies it.
 import io
 import ./cover { Areas, Cover }
 import ./grid { Point, Rect, Side, Square }
 import ./header { Header, header_bytes }
-import ./pages { Damaged, PageSize, Pages }
+import ./journal { Draft, Journal }
+import ./pages { Damaged, PageChanges, PageSize, Pages }
+import ./painting
 import ./patch { Patch }
+import ./polygon { Polygon }
 import ./survey
+import ./transaction { Transaction }
 
 // A map that's open. No other run can change it until this is dropped.
-pub type Store { _lock: io.Lock, file: io.File, pub readonly header: Header }
+pub type Store { _lock: io.Lock, file: io.File, pending: Journal?, pub readonly header: Header }
 
 pub data NoMap { folder: Text }
 pub data OffTheMap { point: Point, side: Side }
+
+// A polygon that's safely on disk. If there's a `delay`, that kept it from leaving the journal.
+pub data Painted { changed_cells: Int, delay: io.Error? }
 
 fn pages_path(folder: Path) -> Path { "{folder}/pages" }
 
 pub fn create(folder: Path, side: Side, cover: Cover, page_size: PageSize) {
   io.make_folders(folder)
   _lock = io.lock("{folder}/")
+
+  // Another map's journal would be taken for this one's.
+  if io.exists(journal.path(folder)) { fail io.error(journal.path(folder), :exists) }
   io.save_new(pages_path(folder), Header { page_size, side, root: :leaf(cover) }.encode())
 }
 
-pub fn open(folder: Path) -> Store {
+pub fn open(folder: Path) -> Store { open_locked(folder, lock(folder, shared: true)) }
+
+fn lock(folder: Path, shared: Bool) -> io.Lock {
   if not io.exists(pages_path(folder)) { fail NoMap { folder: folder.display() } }
-  lock = io.lock("{folder}/", shared: true)
-  file = io.open(pages_path(folder))
-  start = file.read_exact(0, header_bytes) else file.read_all()
-  Store { _lock: lock, file, header: header.decode(start) }
+  io.lock("{folder}/", shared: shared)
 }
+
+fn open_locked(folder: Path, take held: io.Lock) -> Store {
+  file = io.open(pages_path(folder))
+  pending = journal.open(folder)
+  start = pending_page(pending, 0) else file.read_exact(0, header_bytes) else file.read_all()
+  Store { _lock: held, file, pending, header: header.decode(start) }
+}
+
+fn pending_page(pending: Journal?, number: u32) -> List<u8>? { (try pending).page(number) }
 
 Store is Pages {
   fn read(self, number: u32) -> List<u8> {
+    if pending_page(@pending, number) is some(page) { return page }
     size = @header.page_size
     @file.read_exact(number * size, size) else fail Damaged { page: number, problem: :missing }
   }
@@ -52,4 +74,39 @@ pub fn Store.patch(self, spot: Point) -> Patch {
 fn Store.check_corner(self, point: Point) {
   side = @header.side
   if point.x > side or point.y > side { fail OffTheMap { point, side } }
+}
+
+pub fn paint(folder: Path, polygon: Polygon, cover: Cover) -> Painted {
+  claim if succeeds { Draft.commit returned _ }
+
+  held = lock(folder, shared: false)
+  target = io.open_to_write(pages_path(folder), create: false)
+  apply_journal(folder, target)
+
+  map = open_locked(folder, held)
+  for corner in polygon { map.check_corner(corner) }
+  changed_cells = map.commit_polygon(folder, polygon, cover) catch e {
+    // This only gives the room back sooner, since the next paint discards the draft too.
+    journal.discard_draft(folder) catch _ {}
+    fail e
+  }
+
+  apply_journal(folder, target) catch io.Error(e) { return Painted { changed_cells, delay: e } }
+  Painted { changed_cells, delay: none }
+}
+
+// Returns the number of cells that changed.
+fn Store.commit_polygon(self, folder: Path, polygon: Polygon, cover: Cover) -> Int {
+  Header { page_size, side, page_count, root, .. } = @header
+  var change = Transaction(@header, Draft.start(folder, pages_path(folder), page_size, page_count))
+  painted = with Pages = self, PageChanges = edit change {
+    painting.paint(root, side, polygon, cover)
+  }
+
+  change.commit(painted)
+  painted.areas(side).of(cover) - root.areas(side).of(cover)
+}
+
+fn apply_journal(folder: Path, target: io.File) {
+  if journal.open(folder) is some(committed) { committed.apply(target) }
 }

@@ -14,3 +14,7 @@ expect_output() {
 expect_output '' create preserve --side 1024
 expect_output 'meadow 1048576 woodland 0 wetland 0 scrub 0 total 1048576' area preserve
 expect_output 'meadow 1048576' patch preserve 10,10
+expect_output '130816 cells changed to scrub' paint preserve scrub 0,0 512,512 0,512
+expect_output '10240 cells changed to wetland' paint preserve wetland 0,300 1024,300 1024,310 0,310
+expect_output 'meadow 0 woodland 0 wetland 100 scrub 100 total 200' area preserve 0,290 10,310
+expect_output 'scrub 44850' patch preserve 0,200
