@@ -18,6 +18,7 @@ type Command =
   | paint(map: cli.File, cover: Cover, corners: Polygon)  // give a polygon this cover
   | area(map: cli.File, corners: Corners)
   | patch(map: cli.File, cell: Point)  // measure the connected patch that has this cell
+  | check(map: cli.File)               // read the whole map to look for damage, and print its size
 
 data NewMap {
   side: Side,                  // cells along each edge, a power of two
@@ -35,10 +36,8 @@ fn run(command: Command) {
     :create(map, new) => store.create(map.path(), new.side, new.cover, new.page_size)
     :paint(map, cover, corners) => paint(map.path(), corners, cover)
     :area(map, corners) => print_areas(map.path(), corners)
-    :patch(map, cell) => {
-      patch = store.open(map.path()).patch(cell)
-      Console.print("{patch.cover.name} {patch.cells}")
-    }
+    :patch(map, cell) => print_patch(map.path(), cell)
+    :check(map) => print_summary(map.path())
   }
 }
 
@@ -56,6 +55,20 @@ fn print_areas(folder: Path, corners: Corners) {
   areas = map.areas(if corners is [a, b] { Rect.between(a, b) } else { map.square().rect() })
   for cover in Cover.all { Console.print("{cover.name} {areas.of(cover)}") }
   Console.print("total {areas.total()}")
+}
+
+fn print_patch(folder: Path, cell: Point) {
+  patch = store.open(folder).patch(cell)
+  Console.print("{patch.cover.name} {patch.cells}")
+}
+
+fn print_summary(folder: Path) {
+  map = store.open(folder)
+  summary = map.audit()
+  Console.print("side {map.header.side}")
+  Console.print("squares {summary.squares}")
+  Console.print("tree-pages {summary.tree_pages}")
+  Console.print("free-pages {summary.free_pages}")
 }
 
 fn report(exit_code: u8, message: Str) -> u8 {

@@ -1,4 +1,5 @@
 // These tests run the real main on a simulated machine.
+import ./model { Grid, scattered_strokes }
 import server/scenarios {
   CommandResult, check_all_or_nothing, check_concurrent, main_host, read_file_bytes, run_command,
   write_file,
@@ -94,7 +95,7 @@ fn make_busy_map() {
   _ = output("paint m wetland 0,31 64,31 64,64 0,64")
 }
 
-const queries: List<Text> = ["area m", "area m 3,3 61,45", "patch m 63,0"]
+const queries: List<Text> = ["area m", "area m 3,3 61,45", "patch m 63,0", "check m"]
 
 // Polygons that make the file grow, rewrite one path of it, and free every page.
 table Edit | arguments: Str {
@@ -154,5 +155,71 @@ test "a polygon that the file has no room for is read from the journal until the
     main_host().edit_disk(disk => disk.free_bytes = 1_000_000)
     _ = output("paint m wetland 0,7 1,7 1,8 0,8")
     expect output("area m") == totals(27, 0, 1, 36) and read_file_bytes("m/journal") is none
+  })
+}
+
+test "a map on disk stays sound, and agrees with the model, through many polygons" with scenarios {
+  strokes = scattered_strokes(each(0..3), 25)
+  with_tool(() => {
+    _ = output("create m --side {model.side} --page-size 256")
+    var expected = Grid {}
+    for stroke in strokes {
+      _ = output("paint m {stroke.cover.name} {stroke.polygon().map(at => "{at}").join(" ")}")
+      expected.paint(stroke)
+
+      _ = output("check m")
+      counts = Cover.all.map(cover => expected.count(cover, Rect {
+        left: 5,
+        top: 9,
+        right: 99,
+        bottom: 128,
+      }))
+
+      expect output("area m 5,9 99,128") == totals(counts[0], counts[1], counts[2], counts[3])
+      expect output("patch m 60,70")
+        == "{expected.at(60, 70).name} {expected.patch_cells(60, 70)}\n"
+    }
+  })
+}
+
+test "a page that's damaged, out of date or cut off gives an error or the right answer"
+    with scenarios {
+  with_tool(() => {
+    make_busy_map()
+    older = pages_file()
+    _ = output("paint m scrub 0,0 64,5 2,20")
+    sound = pages_file()
+    answers = queries.map(query => output(query))
+    for at in 256..sound.size by 256 {
+      var flipped = copy sound, stale = copy sound
+      flipped[at + 9] ^= 0x10
+      stale[at..at + 256].copy_from(older.slice(at, at + 256) else sound[..256])
+      for damaged in [flipped, stale, copy sound[..at]] {
+        write_file("m/pages", damaged)
+        for index, query in queries {
+          result = run_command(query)
+          expect result == CommandResult { stdout: answers[index] }
+            or (result.exit_code == 1 and result.stdout == "" and result.stderr.contains("damaged"))
+        }
+      }
+    }
+  })
+}
+
+test "check finds a damaged page that a query doesn't need" with scenarios {
+  with_tool(() => {
+    _ = output("create m --side 4 --page-size 256")
+    _ = output("paint m scrub 0,0 1,0 1,1 0,1")
+    expect output("check m") == "side 4\nsquares 7\ntree-pages 1\nfree-pages 0\n"
+
+    var bytes = pages_file()
+    bytes[300] = 1
+    write_file("m/pages", bytes)
+    expect output("area m") == totals(15, 0, 0, 1)
+    for command in ["check m", "paint m wetland 0,0 4,0 0,4"] {
+      expect run_command(command) == failure(1, "the map is damaged: page 1 has the wrong checksum")
+    }
+
+    expect pages_file() == bytes and read_file_bytes("m/journal.draft") is none
   })
 }

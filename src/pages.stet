@@ -31,6 +31,8 @@ pub table Problem | description: LogLine {
   wrong_checksum  | "has the wrong checksum"
   malformed       | "isn't laid out as it should be"
   wrong_areas     | "doesn't have the areas that its parent records"
+  lost            | "is neither in the tree nor free"
+  used_twice      | "is used twice"
 }
 
 pub fn read_checked(page: PageRef) -> List<u8> {

@@ -3,6 +3,7 @@
 // Queries never write. If a journal was left behind, they read its pages in place of the file's,
 // and the next paint applies it.
 import io
+import ./audit { Summary }
 import ./cover { Areas, Cover }
 import ./grid { Point, Rect, Side, Square }
 import ./header { Header, header_bytes }
@@ -68,6 +69,10 @@ pub fn Store.areas(self, rect: Rect) -> Areas {
 pub fn Store.patch(self, spot: Point) -> Patch {
   if not @square().rect().has(spot.x, spot.y) { fail OffTheMap { point: spot, side: @header.side } }
   with Pages = self { patch.around(@header.root, @header.side, spot) }
+}
+
+pub fn Store.audit(self) -> Summary {
+  with Pages = self { audit.run(@header) }
 }
 
 // A corner may be on the map's far edges, where a cell can't.

@@ -18,3 +18,8 @@ expect_output '130816 cells changed to scrub' paint preserve scrub 0,0 512,512 0
 expect_output '10240 cells changed to wetland' paint preserve wetland 0,300 1024,300 1024,310 0,310
 expect_output 'meadow 0 woodland 0 wetland 100 scrub 100 total 200' area preserve 0,290 10,310
 expect_output 'scrub 44850' patch preserve 0,200
+"$PROGRAM" check preserve > out
+expect_output '1048576 cells changed to woodland' paint preserve woodland 0,0 1024,0 1024,1024 0,1024
+"$PROGRAM" check preserve > out
+grep -qx 'squares 1' out
+grep -qx 'tree-pages 0' out
