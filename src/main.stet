@@ -13,9 +13,9 @@ import ./store { NoMap, OffTheMap }
 
 // Keeps a map of land cover in a folder. A point is X,Y, counted in cells from the northwest.
 type Command =
-  | create(map: cli.File, NewMap)                         // make a map that's all one cover
+  | create(map: cli.File, NewMap)                 // make a map that's all one cover
   // total each cover between two corners, or on the whole map
-  | paint(map: cli.File, cover: Cover, corners: Polygon)  // give a polygon this cover
+  | paint(map: cli.File, cover: Cover, Boundary)  // give a polygon this cover
   | area(map: cli.File, corners: Corners)
   | patch(map: cli.File, cell: Point)  // measure the connected patch that has this cell
   | check(map: cli.File)               // read the whole map to look for damage, and print its size
@@ -26,19 +26,47 @@ data NewMap {
   page_size: PageSize = 4096,  // bytes in a page
 }
 
+data Boundary {
+  corners: List<Point>,   // the polygon's corners, in order
+  file: cli.FileOrDash?,  // read the corners from this file, or - for standard input
+} where corners.is_empty() or file is none, "give the corners or --from, and not both"
+
 type Corners = List<Point> where it.size == 0 or it.size == 2, "must be two corners, or none"
 
 Command is cli.Cli
 NewMap is cli.Cli { cover as "--cover" }
+Boundary is cli.Cli { corners as "CORNER", file as "--from FILE" }
+
+type BadPolygon = not_a_point(position: Int) | too_few_corners
 
 fn run(command: Command) {
   match command {
     :create(map, new) => store.create(map.path(), new.side, new.cover, new.page_size)
-    :paint(map, cover, corners) => paint(map.path(), corners, cover)
+    :paint(map, cover, boundary) => paint(map.path(), read_polygon(boundary), cover)
     :area(map, corners) => print_areas(map.path(), corners)
     :patch(map, cell) => print_patch(map.path(), cell)
     :check(map) => print_summary(map.path())
   }
+}
+
+fn read_polygon(boundary: Boundary) -> Polygon {
+  corners = match boundary.file {
+    some(file) => parse_points(io.reader_or_stdin(file.path()).read_all())
+    none => boundary.corners
+  }
+
+  Polygon.of(corners) else fail BadPolygon.too_few_corners
+}
+
+// The points have spaces or line breaks between them.
+fn parse_points(bytes: [u8]) -> List<Point> {
+  var points = List<Point>()
+  for word in bytes.words() {
+    point = Point.read(word.utf8_lossy()) else fail BadPolygon.not_a_point(points.size + 1)
+    points.push(point)
+  }
+
+  points
 }
 
 fn paint(folder: Path, polygon: Polygon, cover: Cover) {
@@ -80,6 +108,8 @@ fn main() -> u8 {
   run(command) catch failure {
     return match failure {
       OffTheMap(e) => report(2, "{e.point} is off the map, which is {e.side} cells on a side")
+      BadPolygon(:not_a_point(position)) => report(2, "corner {position} must be X,Y, on the map")
+      BadPolygon(:too_few_corners) => report(2, "a polygon needs at least three corners")
       io.Error(e) => report(1, "{e}")
       NoMap(e) => report(1, "there's no map in {e.folder}")
       NotAMap(_) => report(1, "that isn't a map in a format that this version reads")

@@ -88,6 +88,22 @@ test "a painted polygon is there for the next command" with scenarios {
   })
 }
 
+test "corners can come from a file or from standard input" with scenarios {
+  with_tool(() => {
+    _ = output("create m --side 8")
+    write_file("corners", "0,0\r\n8,0  8,8\n\n")
+    expect output("paint m scrub --from corners") == "36 cells changed to scrub\n"
+
+    command = "paint m wetland --from -"
+    expect run_command(command, input: "0,0 2,0 2,2 0,2").stdout == "4 cells changed to wetland\n"
+    expect run_command(command, input: "0,0 2;0 2,2")
+      == failure(2, "corner 2 must be X,Y, on the map")
+    expect run_command(command) == failure(2, "a polygon needs at least three corners")
+    expect run_command("paint m wetland 0,0 8,0 8,8 --from corners").exit_code == 2
+    expect output("area m") == totals(27, 0, 4, 33)
+  })
+}
+
 // Makes a map with a few pages in its tree, and a few that are free.
 fn make_busy_map() {
   _ = output("create m --side 64 --page-size 256")

@@ -6,7 +6,7 @@
 import ./grid { Line, Point, Square }
 
 // Its corners, in either direction. The last one is joined to the first.
-pub type Polygon = List<Point> where it.size >= 3, "a polygon needs at least three corners"
+pub type Polygon = List<Point> where it.size >= 3
 
 data Edge { north: Point, south: Point } where north.y <= south.y
 
