@@ -5,8 +5,9 @@
 // one rule both splits and merges pages, and only those along the current path are in memory.
 import ./cover { Cover }
 import ./grid { Side, Square }
+import ./ground { Shelf, cover_at, pages_agree_with }
 import ./pages { PageChanges }
-import ./polygon { Outline, Polygon }
+import ./polygon { Outline, Polygon, is_inside }
 import ./tree { Link, Quad, Quarters, Tree }
 
 // Returns the map's new root, which is a leaf or a Link.
@@ -14,13 +15,53 @@ pub fn paint(take root: Tree, side: Side, polygon: Polygon, cover: Cover) -> Tre
   proved require root.fits(side)
   claim if succeeds { result.fits(side) and result is not :split(_) }
 
+  // Every cell inside the polygon gets the cover, and every other cell keeps its own.
+  claim every shelf: Shelf, x: Int, y: Int {
+    if succeeds and pages_agree_with(shelf) and 0 <= x < side and 0 <= y < side {
+      whole = Square { x: 0, y: 0, side }
+      cover_at(shelf, result, whole, x, y)
+        == if is_inside(polygon, x, y) { cover } else { cover_at(shelf, old root, whole, x, y) }
+    }
+  }
+
   painted = paint_square(root, Outline.of(polygon, Square { x: 0, y: 0, side }), cover)
   if painted is :split(quad) { saved(quad.value) } else { painted }
+}
+
+spec fn is_painted(
+  shelf: Shelf,
+  before: Tree,
+  after: Tree,
+  square: Square,
+  outline: Outline,
+  cover: Cover,
+) -> Bool {
+  every x: Int, y: Int {
+    if square.rect().has(x, y) {
+      cover_at(shelf, after, square, x, y)
+        == if outline.has(x, y) { cover } else { cover_at(shelf, before, square, x, y) }
+    }
+  }
+}
+
+// Whether the four trees are the node's quarters, as far as any cell can tell.
+spec fn is_quartered(shelf: Shelf, node: Tree, quarters: Quarters, square: Square) -> Bool {
+  every x: Int, y: Int {
+    at = ground.quarter_with(square, x, y)
+    square.side > 1
+      and cover_at(shelf, node, square, x, y)
+        == cover_at(shelf, quarters[at], square.quarter(at), x, y)
+  }
 }
 
 fn paint_square(take node: Tree, outline: Outline, cover: Cover) -> Tree {
   proved require node.fits(outline.square.side)
   claim if succeeds { result.fits(outline.square.side) }
+  claim every shelf: Shelf {
+    if succeeds and pages_agree_with(shelf) {
+      is_painted(shelf, old node, result, outline.square, outline, cover)
+    }
+  }
 
   if node is :leaf(current) and current == cover { return node }
   match outline.coverage() {
@@ -31,23 +72,45 @@ fn paint_square(take node: Tree, outline: Outline, cover: Cover) -> Tree {
     }
     :partly => {
       square = outline.square
-      var quarters = open(node, square.side)
+      var quarters = open(node, square)
+      spec opened = quarters
       for at in 0..4 {
+        invariant every quarter in at..4 { quarters[quarter] == opened[quarter] }
+        invariant every shelf: Shelf {
+          if pages_agree_with(shelf) {
+            is_quartered(shelf, old node, opened, square) and every quarter in 0..at {
+              is_painted(
+                shelf,
+                opened[quarter],
+                quarters[quarter],
+                square.quarter(quarter),
+                outline,
+                cover,
+              )
+            }
+          }
+        }
+
         invariant every quarter in 0..4 { quarters[quarter].fits(square.side / 2) }
 
         unpainted = replace(edit quarters[at], :leaf(cover))
         quarters[at] = paint_square(unpainted, outline.within(square.quarter(at)), cover)
       }
 
-      join_to_fit(square.side, quarters)
+      join_to_fit(square, quarters)
     }
   }
 }
 
-fn open(take node: Tree, side: Side) -> Quarters {
-  proved require node.fits(side)
+fn open(take node: Tree, square: Square) -> Quarters {
+  require square.side > 1
+  proved require node.fits(square.side)
   claim if succeeds {
-    every quarter in 0..4 { result[quarter].fits(side / 2) }
+    every quarter in 0..4 { result[quarter].fits(square.side / 2) }
+  }
+
+  claim every shelf: Shelf {
+    if succeeds and pages_agree_with(shelf) { is_quartered(shelf, old node, result, square) }
   }
 
   match take node {
@@ -59,20 +122,33 @@ fn open(take node: Tree, side: Side) -> Quarters {
 
 // Moves the largest quarters to pages of their own until the rest fit on one. Each of those pages
 // is about a quarter full at least.
-fn join_to_fit(side: Side, take quarters: Quarters) -> Tree {
-  require side > 1
-  proved require every quarter in 0..4 { quarters[quarter].fits(side / 2) }
-  claim if succeeds { result.fits(side) }
+fn join_to_fit(square: Square, take quarters: Quarters) -> Tree {
+  require square.side > 1
+  proved require every quarter in 0..4 { quarters[quarter].fits(square.side / 2) }
+  claim if succeeds { result.fits(square.side) }
+  claim every shelf: Shelf {
+    if succeeds and pages_agree_with(shelf) { is_quartered(shelf, result, old quarters, square) }
+  }
 
   while tree.joined_bytes(quarters) > PageChanges.page_size() {
-    invariant every quarter in 0..4 { quarters[quarter].fits(side / 2) }
+    invariant every quarter in 0..4 { quarters[quarter].fits(square.side / 2) }
+    invariant every shelf: Shelf {
+      if pages_agree_with(shelf) {
+        every quarter in 0..4 { is_same(shelf, quarters[quarter], (old quarters)[quarter]) }
+      }
+    }
 
     largest = quarters.find_max_by(quarter => quarter.bytes()) else panic("there are four")
     :split(quad) = quarters[largest] else panic("four Links fit on any page")
     quarters[largest] = saved(quad.value)
   }
 
-  tree.join(side, quarters)
+  tree.join(square.side, quarters)
+}
+
+// Whether two nodes only differ in where their Quad is kept.
+spec fn is_same(shelf: Shelf, a: Tree, b: Tree) -> Bool {
+  a == b or (ground.quad_of(shelf, a) is some(quad) and ground.quad_of(shelf, b) == quad)
 }
 
 fn saved(quad: Quad) -> Tree { :link(Box.of(pages.save(quad))) }
