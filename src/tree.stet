@@ -78,8 +78,29 @@ pub fn joined_bytes(quarters: Quarters) -> Int {
   quad_bytes + quarters[0].bytes() + quarters[1].bytes() + quarters[2].bytes() + quarters[3].bytes()
 }
 
+pub spec fn Tree.area_of(self, side: Int, cover: Cover) -> Int {
+  match self {
+    :leaf(own) => if own == cover { side * side } else { 0 }
+    :split(quad) => quad.area_of(cover)
+    :link(link) => link.areas.of(cover)
+  }
+}
+
+pub spec fn Quad.area_of(self, cover: Cover) -> Int {
+  half = @side / 2
+  @quarters[0].area_of(half, cover)
+    + @quarters[1].area_of(half, cover)
+    + @quarters[2].area_of(half, cover)
+    + @quarters[3].area_of(half, cover)
+}
+
 // The areas of the whole square. It doesn't read any page.
 pub fn Tree.areas(self, side: Side) -> Areas {
+  proved require @fits(side)
+  claim every cover: Cover { result.of(cover) == @area_of(side, cover) }
+  claim result.total() == side * side
+  claim if self is not :leaf(_) { is_mixture(result, side) }
+
   match self {
     :leaf(cover) => Areas.only(cover, side * side)
     :split(quad) => quad.areas()
@@ -88,6 +109,11 @@ pub fn Tree.areas(self, side: Side) -> Areas {
 }
 
 pub fn Quad.areas(self) -> Areas {
+  claim every cover: Cover { result.of(cover) == @area_of(cover) }
+
+  // A square is quartered only if it holds more than one kind of cover, and its areas add up.
+  claim is_mixture(result, @side)
+
   half = @side / 2
   north = @quarters[0].areas(half).plus(@quarters[1].areas(half))
   south = @quarters[2].areas(half).plus(@quarters[3].areas(half))
