@@ -3,8 +3,10 @@
 //
 // A proof can't know what a disk holds. So those claims are about any Shelf that agrees with the
 // pages that were loaded and saved, and hold as long as a page reads back as it was written.
+part proofs/counting
+
 import ./cover { Cover }
-import ./grid { Square }
+import ./grid { Rect, Square }
 import ./pages
 import ./tree { Link, Quad, Tree }
 
@@ -40,4 +42,53 @@ pub spec fn quarter_with(square: Square, x: Int, y: Int) -> Int {
 
   half = square.side / 2
   Int(x >= square.x + half) + 2 * Int(y >= square.y + half)
+}
+
+// Every page below the node is on the shelf, with the areas that its Link records.
+pub spec fn is_whole(shelf: Shelf, node: Tree, side: Int) -> Bool {
+  decreases side
+
+  if node is :leaf(_) { return true }
+  quad = quad_of(shelf, node) else return false
+  side > 1
+    and quad.side == side
+    and (every cover: Cover { node.area_of(side, cover) == quad.area_of(cover) })
+    and (every at in 0..4 { is_whole(shelf, quad.quarters[at], side / 2) })
+}
+
+// Counts, one by one, the square's cells that are in `rect` and have this cover.
+pub spec fn count_cells(shelf: Shelf, node: Tree, square: Square, rect: Rect, cover: Cover) -> Int {
+  range_list(square.y, square.y + square.side)
+    .sum(y => count_in_row(shelf, node, square, rect, cover, y))
+}
+
+spec fn count_in_row(
+  shelf: Shelf,
+  node: Tree,
+  square: Square,
+  rect: Rect,
+  cover: Cover,
+  y: Int,
+) -> Int {
+  range_list(square.x, square.x + square.side)
+    .count(x => is_counted(shelf, node, square, rect, cover, x, y))
+}
+
+spec fn is_counted(
+  shelf: Shelf,
+  node: Tree,
+  square: Square,
+  rect: Rect,
+  cover: Cover,
+  x: Int,
+  y: Int,
+) -> Bool {
+  rect.left <= x < rect.right
+    and rect.top <= y < rect.bottom
+    and cover_at(shelf, node, square, x, y) == cover
+}
+
+pub spec fn cells_in_both(a: Rect, b: Rect) -> Int {
+  max(min(a.right, b.right) - max(a.left, b.left), 0)
+    * max(min(a.bottom, b.bottom) - max(a.top, b.top), 0)
 }

@@ -1,18 +1,25 @@
 // Totals the covers in a rectangle. It only reads the pages that the rectangle's border cuts.
-import ./cover { Areas }
+import ./cover { Areas, Cover }
 import ./grid { Rect, Square }
+import ./ground { Shelf, cells_in_both, count_cells, is_whole, pages_agree_with }
 import ./pages
 import ./tree { Quad, Tree }
-
-pub spec fn cells_in_both(a: Rect, b: Rect) -> Int {
-  max(min(a.right, b.right) - max(a.left, b.left), 0)
-    * max(min(a.bottom, b.bottom) - max(a.top, b.top), 0)
-}
 
 // The areas of the part of `rect` that's in `square`, for which `node` stands.
 pub fn areas_in(node: Tree, square: Square, rect: Rect) -> Areas {
   proved require node.fits(square.side)
   claim if succeeds { result.total() == cells_in_both(square.rect(), rect) }
+  claim every shelf: Shelf, cover: Cover {
+    if succeeds and pages_agree_with(shelf) and is_whole(shelf, node, square.side) {
+      result.of(cover) == count_cells(shelf, node, square, rect, cover)
+    }
+  }
+
+  prove every shelf: Shelf, cover: Cover {
+    ground.count_follows_tree(shelf, node, square, rect, cover)
+  } by {
+    ground.count_by_cases(shelf, node, square, rect, cover)
+  }
 
   common = square.rect().overlap(rect) else return Areas {}
   match node {
@@ -26,6 +33,13 @@ pub fn areas_in(node: Tree, square: Square, rect: Rect) -> Areas {
 fn areas_in_quad(quad: Quad, square: Square, rect: Rect) -> Areas {
   proved require quad.side == square.side
   claim if succeeds { result.total() == cells_in_both(square.rect(), rect) }
+  claim every shelf: Shelf, cover: Cover {
+    if succeeds
+        and pages_agree_with(shelf)
+        and every at in 0..4 { is_whole(shelf, quad.quarters[at], square.side / 2) } {
+      result.of(cover) == ground.count_in_quarters(shelf, quad, square, rect, cover)
+    }
+  }
 
   northwest = areas_in(quad.quarters[0], square.quarter(0), rect)
   northeast = areas_in(quad.quarters[1], square.quarter(1), rect)
