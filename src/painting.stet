@@ -3,9 +3,11 @@
 // A page that the polygon's edge passes through is loaded and freed on the way down, and its Quad
 // joins its parent's. On the way back up, whatever doesn't fit in a page is cut off and saved. That
 // one rule both splits and merges pages, and only those along the current path are in memory.
+part proofs/painting
+
 import ./cover { Cover }
 import ./grid { Side, Square }
-import ./ground { Shelf, cover_at, pages_agree_with }
+import ./ground { Shelf, cover_at, is_whole, pages_agree_with }
 import ./pages { PageChanges }
 import ./polygon { Outline, Polygon, is_inside }
 import ./tree { Link, Quad, Quarters, Tree }
@@ -24,34 +26,15 @@ pub fn paint(take root: Tree, side: Side, polygon: Polygon, cover: Cover) -> Tre
     }
   }
 
-  painted = paint_square(root, Outline.of(polygon, Square { x: 0, y: 0, side }), cover)
-  if painted is :split(quad) { saved(quad.value) } else { painted }
-}
-
-spec fn is_painted(
-  shelf: Shelf,
-  before: Tree,
-  after: Tree,
-  square: Square,
-  outline: Outline,
-  cover: Cover,
-) -> Bool {
-  every x: Int, y: Int {
-    if square.rect().has(x, y) {
-      cover_at(shelf, after, square, x, y)
-        == if outline.has(x, y) { cover } else { cover_at(shelf, before, square, x, y) }
+  // The areas that the Links record stay true, which is what queries rely on.
+  claim every shelf: Shelf {
+    if succeeds and pages_agree_with(shelf) and is_whole(shelf, old root, side) {
+      is_whole(shelf, result, side)
     }
   }
-}
 
-// Whether the four trees are the node's quarters, as far as any cell can tell.
-spec fn is_quartered(shelf: Shelf, node: Tree, quarters: Quarters, square: Square) -> Bool {
-  every x: Int, y: Int {
-    at = ground.quarter_with(square, x, y)
-    square.side > 1
-      and cover_at(shelf, node, square, x, y)
-        == cover_at(shelf, quarters[at], square.quarter(at), x, y)
-  }
+  painted = paint_square(root, Outline.of(polygon, Square { x: 0, y: 0, side }), cover)
+  if painted is :split(_) { saved(painted, side) } else { painted }
 }
 
 fn paint_square(take node: Tree, outline: Outline, cover: Cover) -> Tree {
@@ -75,25 +58,17 @@ fn paint_square(take node: Tree, outline: Outline, cover: Cover) -> Tree {
       var quarters = open(node, square)
       spec opened = quarters
       for at in 0..4 {
-        invariant every quarter in at..4 { quarters[quarter] == opened[quarter] }
+        invariant quarters_fit(quarters, square)
+        invariant every later in at..4 { quarters[later] == opened[later] }
         invariant every shelf: Shelf {
           if pages_agree_with(shelf) {
-            is_quartered(shelf, old node, opened, square) and every quarter in 0..at {
-              is_painted(
-                shelf,
-                opened[quarter],
-                quarters[quarter],
-                square.quarter(quarter),
-                outline,
-                cover,
-              )
+            is_quartered(shelf, old node, opened, square) and every done in 0..at {
+              is_painted(shelf, opened[done], quarters[done], square.quarter(done), outline, cover)
             }
           }
         }
 
-        invariant every quarter in 0..4 { quarters[quarter].fits(square.side / 2) }
-
-        unpainted = replace(edit quarters[at], :leaf(cover))
+        unpainted = replace(edit quarters[at], :leaf(cover))  // This moves it without a copy.
         quarters[at] = paint_square(unpainted, outline.within(square.quarter(at)), cover)
       }
 
@@ -105,10 +80,7 @@ fn paint_square(take node: Tree, outline: Outline, cover: Cover) -> Tree {
 fn open(take node: Tree, square: Square) -> Quarters {
   require square.side > 1
   proved require node.fits(square.side)
-  claim if succeeds {
-    every quarter in 0..4 { result[quarter].fits(square.side / 2) }
-  }
-
+  claim if succeeds { quarters_fit(result, square) }
   claim every shelf: Shelf {
     if succeeds and pages_agree_with(shelf) { is_quartered(shelf, old node, result, square) }
   }
@@ -124,34 +96,40 @@ fn open(take node: Tree, square: Square) -> Quarters {
 // is about a quarter full at least.
 fn join_to_fit(square: Square, take quarters: Quarters) -> Tree {
   require square.side > 1
-  proved require every quarter in 0..4 { quarters[quarter].fits(square.side / 2) }
+  proved require quarters_fit(quarters, square)
   claim if succeeds { result.fits(square.side) }
   claim every shelf: Shelf {
     if succeeds and pages_agree_with(shelf) { is_quartered(shelf, result, old quarters, square) }
   }
 
   while tree.joined_bytes(quarters) > PageChanges.page_size() {
-    invariant every quarter in 0..4 { quarters[quarter].fits(square.side / 2) }
+    invariant quarters_fit(quarters, square)
     invariant every shelf: Shelf {
       if pages_agree_with(shelf) {
-        every quarter in 0..4 { is_same(shelf, quarters[quarter], (old quarters)[quarter]) }
+        every at in 0..4 {
+          is_same(shelf, quarters[at], (old quarters)[at], square.side / 2)
+        }
       }
     }
 
     largest = quarters.find_max_by(quarter => quarter.bytes()) else panic("there are four")
-    :split(quad) = quarters[largest] else panic("four Links fit on any page")
-    quarters[largest] = saved(quad.value)
+    quarters[largest] = saved(quarters[largest], square.side / 2)
   }
 
   tree.join(square.side, quarters)
 }
 
-// Whether two nodes only differ in where their Quad is kept.
-spec fn is_same(shelf: Shelf, a: Tree, b: Tree) -> Bool {
-  a == b or (ground.quad_of(shelf, a) is some(quad) and ground.quad_of(shelf, b) == quad)
-}
+// Moves a Quad to a page of its own, and returns the Link that takes its place.
+fn saved(node: Tree, side: Side) -> Tree {
+  proved require node.fits(side)
+  claim if succeeds { result is :link(_) and result.fits(side) }
+  claim every shelf: Shelf {
+    if succeeds and pages_agree_with(shelf) { is_same(shelf, result, node, side) }
+  }
 
-fn saved(quad: Quad) -> Tree { :link(Box.of(pages.save(quad))) }
+  :split(quad) = node else panic("four Links fit on any page, so only a Quad needs saving")
+  :link(Box.of(pages.save(quad.value)))
+}
 
 fn free_pages(node: Tree) {
   match node {

@@ -1,0 +1,40 @@
+// What each step of painting guarantees to the next.
+part of painting
+
+spec fn quarters_fit(quarters: Quarters, square: Square) -> Bool {
+  every at in 0..4 { quarters[at].fits(square.side / 2) }
+}
+
+spec fn is_painted(
+  shelf: Shelf,
+  before: Tree,
+  after: Tree,
+  square: Square,
+  outline: Outline,
+  cover: Cover,
+) -> Bool {
+  (if is_whole(shelf, before, square.side) { is_whole(shelf, after, square.side) })
+    and every x: Int, y: Int {
+      if square.rect().has(x, y) {
+        cover_at(shelf, after, square, x, y)
+          == if outline.has(x, y) { cover } else { cover_at(shelf, before, square, x, y) }
+      }
+    }
+}
+
+// Whether the four trees are the node's quarters, as far as any cell or query can tell.
+spec fn is_quartered(shelf: Shelf, node: Tree, quarters: Quarters, square: Square) -> Bool {
+  square.side > 1
+    and is_whole(shelf, node, square.side)
+      == (every at in 0..4 { is_whole(shelf, quarters[at], square.side / 2) })
+    and every x: Int, y: Int {
+      at = ground.quarter_with(square, x, y)
+      cover_at(shelf, node, square, x, y) == cover_at(shelf, quarters[at], square.quarter(at), x, y)
+    }
+}
+
+// Whether two nodes only differ in where their Quad is kept.
+spec fn is_same(shelf: Shelf, a: Tree, b: Tree, side: Int) -> Bool {
+  is_whole(shelf, a, side) == is_whole(shelf, b, side)
+    and (a == b or (ground.quad_of(shelf, a) is some(quad) and ground.quad_of(shelf, b) == quad))
+}
