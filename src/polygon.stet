@@ -101,7 +101,6 @@ pub fn Outline.within(self, square: Square) -> Outline {
 
   var part = Outline { square, starts_inside: @starts_inside }
   for at, row in @flips {
-    invariant part.square == square
     invariant every x: Int, y: Int {
       if square.rect().has(x, y) {
         part.has(x, y) == ((Int(@starts_inside) + @flips[..at].count(flip => flip <= y)) % 2 == 1)
@@ -112,7 +111,6 @@ pub fn Outline.within(self, square: Square) -> Outline {
   }
 
   for at, edge in @edges {
-    invariant part.square == square
     invariant every x: Int, y: Int {
       if square.rect().has(x, y) {
         part.has(x, y)

@@ -101,12 +101,6 @@ proof fn count_by_quarters(
 
   split_half(shelf, node, quad, square, rect, cover, 0)
   split_half(shelf, node, quad, square, rect, cover, 2)
-  sum_in_two(
-    square.y,
-    square.y + square.side / 2,
-    square.y + square.side,
-    y => count_in_row(shelf, node, square, rect, cover, y),
-  )
 }
 
 // The northern or the southern half of the square, whose quarters are `west` and `west + 1`.
@@ -136,14 +130,6 @@ proof fn split_half(
   } by {
     split_row(shelf, node, quad, square, rect, cover, west, y)
   }
-
-  sum_of_pairs(
-    top,
-    bottom,
-    y => count_in_row(shelf, node, square, rect, cover, y),
-    y => count_in_row(shelf, west_node, west_square, rect, cover, y),
-    y => count_in_row(shelf, east_node, east_square, rect, cover, y),
-  )
 }
 
 proof fn split_row(
@@ -186,24 +172,6 @@ proof fn count_in_two(
   require every at in middle..to { all(at) == second(at) }
   claim range_list(from, to).count(all)
     == range_list(from, middle).count(first) + range_list(middle, to).count(second)
-}
-
-proof fn sum_in_two(from: Int, middle: Int, to: Int, f: fn(Int) -> Int) {
-  require from <= middle <= to
-  claim range_list(from, to).sum(f)
-    == range_list(from, middle).sum(f) + range_list(middle, to).sum(f)
-}
-
-proof fn sum_of_pairs(
-  from: Int,
-  to: Int,
-  both: fn(Int) -> Int,
-  first: fn(Int) -> Int,
-  second: fn(Int) -> Int,
-) {
-  require every at in from..to { both(at) == first(at) + second(at) }
-  claim range_list(from, to).sum(both)
-    == range_list(from, to).sum(first) + range_list(from, to).sum(second)
 }
 
 // The areas that a tree records are those of its cells.
