@@ -14,11 +14,10 @@ import ./store { NoMap, OffTheMap }
 // Keeps a map of land cover in a folder. A point is X,Y, counted in cells from the northwest.
 type Command =
   | create(map: cli.File, NewMap)                 // make a map that's all one cover
-  // total each cover between two corners, or on the whole map
   | paint(map: cli.File, cover: Cover, Boundary)  // give a polygon this cover
-  | area(map: cli.File, corners: Corners)
-  | patch(map: cli.File, cell: Point)  // measure the connected patch that has this cell
-  | check(map: cli.File)               // read the whole map to look for damage, and print its size
+  | area(map: cli.File, corners: Corners)         // total each cover, between two corners or in all
+  | patch(map: cli.File, cell: Point)             // measure the connected patch around a cell
+  | check(map: cli.File)                          // look for damage, and print the map's size
 
 data NewMap {
   side: Side,                  // cells along each edge, a power of two
@@ -28,7 +27,7 @@ data NewMap {
 
 data Boundary {
   corners: List<Point>,   // the polygon's corners, in order
-  file: cli.FileOrDash?,  // read the corners from this file, or - for standard input
+  file: cli.FileOrDash?,  // read the corners from this file
 } where corners.is_empty() or file is none, "give the corners or --from, and not both"
 
 type Corners = List<Point> where it.size == 0 or it.size == 2, "must be two corners, or none"
