@@ -18,3 +18,20 @@ SPEC.md leaves these open. Each has the answer that the program gives today.
    reported as painted stays painted.
 6. No page is lost or used twice: each is in the tree or free, and free pages are used again.
 7. A damaged page is reported, and never turned into a wrong answer.
+
+## Other rules
+- A cell whose center is exactly on an edge belongs to the polygon to the east of that edge, so two
+  polygons that share an edge leave no gap and don't overlap.
+- A polygon may cross itself. Ground that it encloses an even number of times is outside it, which
+  is also the way to leave a hole.
+- A polygon or a rectangle with a corner off the map is refused, and not clipped.
+- `create` never replaces a map, and refuses a folder that still has a journal.
+- The file doesn't shrink. Freed pages stay in it until a later paint needs them.
+- A paint needs room for a second copy of the pages that it writes, until it ends.
+- If a polygon reaches the journal but the disk is too full to copy it into place, it counts as
+  painted: the command warns and exits with 0, and queries see it. The next paint finishes the copy
+  first, and fails if it can't.
+- A paint that fails or is killed may still have happened, whole. Running it again is harmless.
+- Queries never write, even after a crash.
+- Nothing repairs damage. A command that needs a damaged page fails, even one that would paint over
+  it.
