@@ -54,15 +54,15 @@ pub fn scattered_strokes(seed: Size, count: Int) -> List<Stroke> {
 }
 
 // A map with a value for every cell.
-pub data Grid { cells: List<Cover> = List.filled(side * side, Cover.meadow) }
+pub data Grid { width: Int = side, cells: List<Cover> = List.filled(side * side, Cover.meadow) }
 
-pub fn Grid.at(self, x: Int, y: Int) -> Cover { @cells[y * side + x] }
+pub fn Grid.at(self, x: Int, y: Int) -> Cover { @cells[y * @width + x] }
 
 pub fn Grid.paint(edit self, stroke: Stroke) {
   polygon = stroke.polygon()
-  for y in 0..side {
-    for x in 0..side {
-      if is_inside(polygon, x, y) { @cells[y * side + x] = stroke.cover }
+  for y in 0..@width {
+    for x in 0..@width {
+      if is_inside(polygon, x, y) { @cells[y * @width + x] = stroke.cover }
     }
   }
 }
@@ -78,11 +78,11 @@ pub fn Grid.count(self, cover: Cover, rect: Rect) -> Int {
 
 // Walks from cell to cell.
 pub fn Grid.patch_cells(self, x: Int, y: Int) -> Int {
-  var seen = List.filled(side * side, false), waiting: List<(Int, Int)> = [(x, y)], cells = 0
+  var seen = List.filled(@width * @width, false), waiting: List<(Int, Int)> = [(x, y)], cells = 0
   while waiting.pop() is some((a, b)) {
-    if not (0 <= a < side and 0 <= b < side) { continue }
-    if seen[b * side + a] or @at(a, b) != @at(x, y) { continue }
-    seen[b * side + a] = true
+    if not (0 <= a < @width and 0 <= b < @width) { continue }
+    if seen[b * @width + a] or @at(a, b) != @at(x, y) { continue }
+    seen[b * @width + a] = true
     cells += 1
     waiting.extend([(a - 1, b), (a + 1, b), (a, b - 1), (a, b + 1)])
   }

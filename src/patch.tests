@@ -1,7 +1,7 @@
 import random
 import ./grid { max_side }
 import ./memory_pages { MemoryPages, paint_both }
-import ./model { points, scattered_strokes }
+import ./model { Grid, points, scattered_strokes }
 import ./pages { PageChanges, Pages }
 import ./painting
 
@@ -21,6 +21,49 @@ test "a patch has the cells that a walk from cell to cell finds" (seed: u16, str
     expect around(root, model.side, Point { x, y })
       == Patch { cover: expected.at(x, y), cells: expected.patch_cells(x, y) }
   }
+}
+
+// Builds a square's tree straight from the cells, and gives about half its Quads a page of their
+// own.
+fn tree_of(ground: Grid, square: Square, edit rng: random.Rng) -> Tree {
+  if square.side == 1 { return :leaf(ground.at(square.x, square.y)) }
+  joined = tree.join(square.side, [
+    tree_of(ground, square.quarter(0), edit rng),
+    tree_of(ground, square.quarter(1), edit rng),
+    tree_of(ground, square.quarter(2), edit rng),
+    tree_of(ground, square.quarter(3), edit rng),
+  ])
+  :split(quad) = joined else return joined
+  needs_page = square.side == ground.width or quad.bytes > 60
+  if needs_page or rng.below(2) == 0 { :link(Box.of(pages.save(quad.value))) } else { joined }
+}
+
+// Polygons seldom leave single cells along the map's edges, and speckles nearly always do.
+test "so does the patch around every cell of a small, speckled map" (seed: u16) {
+  var rng = random.new(seed)
+  side = 2 << rng.below(3)
+  scrub_in_ten = 1 + rng.below(5)
+  cells = List.filled_by(side * side, _ => if rng.below(10) < scrub_in_ten {
+    Cover.scrub
+  } else {
+    Cover.meadow
+  })
+
+  ground = Grid { width: side, cells }
+  root = tree_of(ground, Square { x: 0, y: 0, side }, edit rng)
+  for y in 0..side {
+    for x in 0..side {
+      expect around(root, side, Point { x, y })
+        == Patch { cover: ground.at(x, y), cells: ground.patch_cells(x, y) }
+    }
+  }
+}
+
+test "a patch spreads to each edge of the map, and back from it" {
+  var root = with_box(:leaf(:meadow), 8, :scrub, Rect { left: 3, top: 0, right: 4, bottom: 8 })
+  root = with_box(root, 8, :scrub, Rect { left: 0, top: 3, right: 8, bottom: 4 })
+  (x, y) = each((3, 3), (3, 0), (0, 3), (7, 3), (3, 7))
+  expect around(root, 8, Point { x, y }) == Patch { cover: :scrub, cells: 15 }
 }
 
 test "ground that only touches at a corner is another patch" {
