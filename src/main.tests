@@ -64,6 +64,29 @@ test "mistakes are refused" with scenarios {
   })
 }
 
+test "a corner past any edge is refused, and nothing is clipped" with scenarios {
+  with_tool(() => {
+    _ = output("create m --side 8")
+    empty = pages_file()
+    for off in ["9,8", "8,9", "9,9"] {
+      for command in [
+        "area m 0,0 {off}",
+        "area m {off} 0,0",
+        "patch m {off}",
+        "paint m scrub {off} 0,0 8,0",
+        "paint m scrub 0,0 {off} 8,0",
+        "paint m scrub 0,0 8,0 {off}",
+      ] {
+        expect run_command(command)
+          == failure(2, "{off} is off the map, which is 8 cells on a side")
+      }
+    }
+
+    expect run_command("patch m 8,0").exit_code == 2
+    expect pages_file() == empty and output("area m 8,8 0,0") == totals(64, 0, 0, 0)
+  })
+}
+
 test "whatever fails, a map is made whole or not at all" with scenarios {
   with_tool(() => check_all_or_nothing("create m --side 8", reads: ["area m"]))
 }

@@ -62,17 +62,26 @@ Store is Pages {
 pub fn Store.square(self) -> Square { Square { x: 0, y: 0, side: @header.side } }
 
 pub fn Store.areas(self, rect: Rect) -> Areas {
+  // A rectangle that runs off the map is refused, and no other is taken for one.
+  claim (fails OffTheMap(_)) == not @square().rect().encloses(rect)
+
   @check_corner(Point { x: rect.right, y: rect.bottom })
   with Pages = self { survey.areas_in(@header.root, @square(), rect) }
 }
 
 pub fn Store.patch(self, spot: Point) -> Patch {
+  claim (fails OffTheMap(_)) == (spot.x >= @header.side or spot.y >= @header.side)
+
   if not @square().rect().has(spot.x, spot.y) { fail OffTheMap { point: spot, side: @header.side } }
   with Pages = self { patch.around(@header.root, @header.side, spot) }
 }
 
 pub fn Store.audit(self) -> Summary {
   with Pages = self { audit.run(@header) }
+}
+
+spec fn is_on_map(polygon: [Point], side: Int) -> Bool {
+  every corner in polygon { corner.x <= side and corner.y <= side }
 }
 
 // A corner may be on the map's far edges, where a cell can't.
@@ -83,6 +92,12 @@ fn Store.check_corner(self, point: Point) {
 
 pub fn paint(folder: Path, polygon: Polygon, cover: Cover) -> Painted {
   claim if succeeds { Draft.commit returned _ }
+
+  // A polygon with a corner off the map is refused, and no other is taken for one.
+  claim before painting.paint(_, side, _, _) { is_on_map(polygon, side) }
+  claim if fails OffTheMap(_) {
+    any open_locked returned map { not is_on_map(polygon, map.header.side) }
+  }
 
   held = lock(folder, shared: false)
   target = io.open_to_write(pages_path(folder), create: false)
