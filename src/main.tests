@@ -1,8 +1,8 @@
 // These tests run the real main on a simulated machine.
 import ./model { Grid, scattered_strokes }
 import server/scenarios {
-  CommandResult, check_all_or_nothing, check_concurrent, main_host, read_file_bytes, run_command,
-  write_file,
+  CommandResult, check_all_or_nothing, check_concurrent, main_host, read_file_bytes, remove_file,
+  run_command, write_file,
 }
 
 fn with_tool(scene: fn()) { scenarios.run(main, autostart: false, scene) }
@@ -194,6 +194,23 @@ test "a polygon that the file has no room for is read from the journal until the
     main_host().edit_disk(disk => disk.free_bytes = 1_000_000)
     _ = output("paint m wetland 0,7 1,7 1,8 0,8")
     expect output("area m") == totals(27, 0, 1, 36) and read_file_bytes("m/journal") is none
+  })
+}
+
+test "a new map isn't made beside another map's journal" with scenarios {
+  with_tool(() => {
+    _ = output("create m --side 8")
+    main_host().edit_disk(disk => disk.free_bytes = 10_000)
+    expect run_command("paint m scrub 0,0 8,0 8,8").stderr.contains("still in the journal")
+    main_host().edit_disk(disk => disk.free_bytes = 1_000_000)
+    remove_file("m/pages")
+
+    expect run_command("create m --side 8") == failure(1, "\"m/journal\": it already exists")
+    expect read_file_bytes("m/pages") is none and read_file_bytes("m/journal") is not none
+
+    remove_file("m/journal")
+    _ = output("create m --side 8")
+    expect output("area m") == totals(64, 0, 0, 0)
   })
 }
 

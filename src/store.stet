@@ -27,6 +27,10 @@ pub data Painted { changed_cells: Int, delay: io.Error? }
 fn pages_path(folder: Path) -> Path { "{folder}/pages" }
 
 pub fn create(folder: Path, side: Side, cover: Cover, page_size: PageSize) {
+  // It never replaces a file, and only makes a map where it has found no journal.
+  claim never uses files except [files.read, io.make_folders, io.lock, io.save_new]
+  claim before io.save_new(_, _, _) { last io.exists(journal.path(folder)) returned false }
+
   io.make_folders(folder)
   _lock = io.lock("{folder}/")
 
