@@ -33,3 +33,17 @@ test "each freed page is given out once, across saves" (steps: List<Step>) {
   while list.pop() is some(number) { left.push(number) }
   expect left.sorted() == expected.keys().sorted()
 }
+
+test "the layout stays as it is" {
+  var list = FreeList.new(PageRef { number: 3, checksum: 77 }), written = Map<u32, List<u8>>()
+  for number in [u32(7), 8, 9] { list.push(number) }
+  first = list.save(256, (number, bytes) => written.put(number, bytes))
+  page = concat([
+    [3, 0, 0, 0, 77, 0, 0, 0],  // the next list page
+    [2, 0, 0, 0],               // the count
+    [7, 0, 0, 0, 8, 0, 0, 0],
+    [0; 236],
+  ])
+  expect first == PageRef { number: 9, checksum: 0xd578f1ce }
+  expect written.size == 1 and written[9] == page
+}

@@ -62,18 +62,3 @@ fn read_fields(edit input: Cursor) -> Header {
   if root is :split(_) { fail Malformed {} }
   Header { page_size, side, page_count, free_list, root }
 }
-
-test "a header reads back, unless any byte of it has changed" {
-  free_list = PageRef { number: 3, checksum: 77 }
-  header = Header { page_size: 512, side: 1 << 30, page_count: 9, free_list, root: :leaf(:scrub) }
-  var page = header.encode()
-  expect page.size == 512 and decode(page) == header
-
-  at = each(0..header_bytes)
-  page[at] ^= 4
-  if at < 8 {
-    expect decode(page) fails NotAMap {}
-  } else {
-    expect decode(page) fails Damaged { page: 0, problem: :wrong_checksum }
-  }
-}

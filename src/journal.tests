@@ -46,3 +46,16 @@ test "a journal that's changed or cut anywhere is refused" {
   io.save("m/journal", bytes)
   expect open("m") fails DamagedJournal {}
 }
+
+test "the layout stays as it is" {
+  draft_change().commit()
+  expect io.read("m/journal") == concat([
+    [0, 1, 0, 0],  // the page size
+    [2, 0, 0, 0],  // the number of pages before the change
+    [2, 0, 0, 0],
+    page_of(9),
+    [0, 0, 0, 0],
+    page_of(7),
+    u32(0x4d9ddba3).le_bytes(),
+  ])
+}

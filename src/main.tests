@@ -1,5 +1,5 @@
 // These tests run the real main on a simulated machine.
-import ./model { Grid, scattered_strokes }
+import ./model { Grid, Spot, Stroke, scattered_strokes }
 import server/scenarios {
   CommandResult, check_all_or_nothing, check_concurrent, main_host, read_file_bytes, remove_file,
   run_command, write_file,
@@ -214,27 +214,67 @@ test "a new map isn't made beside another map's journal" with scenarios {
   })
 }
 
+fn paint_both(stroke: Stroke, edit expected: Grid) {
+  _ = output("paint m {stroke.cover.name} {stroke.polygon().map(at => "{at}").join(" ")}")
+  expected.paint(stroke)
+}
+
+fn expect_same_as(expected: Grid) {
+  _ = output("check m")
+  rect = Rect { left: 5, top: 9, right: 99, bottom: 128 }
+  counts = Cover.all.map(cover => expected.count(cover, rect))
+  expect output("area m 5,9 99,128") == totals(counts[0], counts[1], counts[2], counts[3])
+  expect output("patch m 60,70") == "{expected.at(60, 70).name} {expected.patch_cells(60, 70)}\n"
+}
+
 test "a map on disk stays sound, and agrees with the model, through many polygons" with scenarios {
   strokes = scattered_strokes(each(0..3), 25)
   with_tool(() => {
     _ = output("create m --side {model.side} --page-size 256")
     var expected = Grid {}
     for stroke in strokes {
-      _ = output("paint m {stroke.cover.name} {stroke.polygon().map(at => "{at}").join(" ")}")
-      expected.paint(stroke)
-
-      _ = output("check m")
-      counts = Cover.all.map(cover => expected.count(cover, Rect {
-        left: 5,
-        top: 9,
-        right: 99,
-        bottom: 128,
-      }))
-
-      expect output("area m 5,9 99,128") == totals(counts[0], counts[1], counts[2], counts[3])
-      expect output("patch m 60,70")
-        == "{expected.at(60, 70).name} {expected.patch_cells(60, 70)}\n"
+      paint_both(stroke, edit expected)
+      expect_same_as(expected)
     }
+  })
+}
+
+// These were written by the first version of the format, and have to stay readable, so never make
+// them again. `pages` has all but the last of `golden_strokes`, which is in `journal`.
+// `pages-after` is what applying that gave, and its free list has two list pages.
+const golden_pages: [u8] = embed "golden/pages"
+const golden_journal: [u8] = embed "golden/journal"
+const golden_pages_after: [u8] = embed "golden/pages-after"
+
+fn stroke_of(cover: Cover, corners: [(Int, Int)]) -> Stroke {
+  Stroke { cover, shape: corners.map(((x, y)) => Spot { x, y }) }
+}
+
+const golden_strokes: List<Stroke> = [
+  stroke_of(:woodland, [(2, 2), (126, 18), (10, 60), (120, 124), (6, 100)]),
+  stroke_of(:scrub, [(0, 0), (128, 10), (4, 40), (126, 80), (2, 126), (60, 6)]),
+  stroke_of(:wetland, [(0, 64), (128, 64), (128, 128), (0, 128)]),
+  stroke_of(:meadow, [(64, 0), (128, 0), (128, 50), (64, 40)]),
+]
+
+test "a map and a journal from the first version can be read and painted" with scenarios {
+  (has_journal, is_applied) = (each(false, true), each(false, true))
+  has_last = has_journal or is_applied
+  var expected = Grid {}
+  for stroke in golden_strokes.first_items(3 + Int(has_last)) { expected.paint(stroke) }
+  with_tool(() => {
+    write_file("m/pages", if is_applied { golden_pages_after } else { golden_pages })
+    if has_journal { write_file("m/journal", golden_journal) }
+    expect_same_as(expected)
+    expect output("check m")
+      == if has_last {
+        "side 128\nsquares 895\ntree-pages 5\nfree-pages 7\n"
+      } else {
+        "side 128\nsquares 1312\ntree-pages 7\nfree-pages 5\n"
+      }
+
+    paint_both(golden_strokes[1], edit expected)
+    expect_same_as(expected)
   })
 }
 
