@@ -31,7 +31,8 @@ SPEC.md leaves these open. Each has the answer that the program gives today.
 - If a polygon reaches the journal but the disk is too full to copy it into place, it counts as
   painted: the command warns and exits with 0, and queries see it. The next paint finishes the copy
   first, and fails if it can't.
-- A paint that fails or is killed may still have happened, whole. Running it again is harmless.
+- A paint that fails or is killed may still have happened, whole. Until the next paint, a power cut
+  may then undo it, whole, even if a query has seen it. Running it again is harmless.
 - Queries never write, even after a crash.
 - Nothing repairs damage. A command that needs a damaged page fails, even one that would paint over
   it.

@@ -1,8 +1,8 @@
 // These tests run the real main on a simulated machine.
 import ./model { Grid, Spot, Stroke, scattered_strokes }
 import server/scenarios {
-  CommandResult, check_all_or_nothing, check_concurrent, main_host, read_file_bytes, remove_file,
-  run_command, write_file,
+  CommandResult, check_all_or_nothing, check_concurrent, main_host, power_loss, read_file_bytes,
+  remove_file, run_command, set_disk_fault, write_file,
 }
 
 fn with_tool(scene: fn()) { scenarios.run(main, autostart: false, scene) }
@@ -148,6 +148,75 @@ test "whatever fails, a polygon is complete or absent" with scenarios {
   with_tool(() => {
     make_busy_map()
     check_all_or_nothing(arguments, reads: queries)
+  })
+}
+
+// The whole map's areas, once `check` has found that every page agrees with them.
+fn checked_areas() -> Text {
+  _ = output("check m")
+  output("area m")
+}
+
+// The busy map's areas after some of the edits.
+const after_touch = totals(1056, 927, 2112, 1)
+const after_grow = totals(906, 694, 1214, 1282)
+const after_grow_and_touch = totals(906, 693, 1214, 1283)
+
+test "whatever stops a paint, the next one keeps its polygon if that was committed" with scenarios {
+  with_tool(() => {
+    make_busy_map()
+    before = pages_file()
+    first = simulate(() => run_command(Edit.grow.arguments))
+    is_committed = read_file_bytes("m/journal") is not none or pages_file() != before
+    expect is_committed or first.exit_code != 0
+
+    _ = output(Edit.touch.arguments)
+    expect checked_areas() == if is_committed { after_grow_and_touch } else { after_touch }
+    expect read_file_bytes("m/journal") is none and read_file_bytes("m/journal.draft") is none
+  })
+}
+
+// How far a paint got with copying its journal into place.
+type Progress = not_begun | halfway | not_synced
+
+// Makes a busy map, and leaves the polygon `grow` in its journal.
+fn leave_journal(progress: Progress) {
+  make_busy_map()
+  before = pages_file()
+
+  // A commit takes three syncs, and there's one more before the copy.
+  set_disk_fault(:error_after(if progress is :not_begun { 3 } else { 4 }))
+  painted = run_command(Edit.grow.arguments)
+  set_disk_fault(:ok)
+  expect painted.exit_code == 0 and painted.stderr.contains("still in the journal")
+
+  copied = pages_file()
+  expect if progress is :not_begun { copied == before } else { copied.size > before.size }
+  if progress is :halfway {
+    torn_at = before.size / 2 + 7
+    write_file("m/pages", concat([copied[..torn_at], before[torn_at..]]))
+  }
+}
+
+test "whatever fails as a journal is recovered, its polygon stays" with scenarios {
+  progress = each(Progress.all)
+  with_tool(() => {
+    leave_journal(progress)
+    second = simulate(() => run_command(Edit.touch.arguments))
+    power_loss()
+    seen = checked_areas()
+    expect seen == after_grow_and_touch or (seen == after_grow and second.exit_code != 0)
+
+    _ = output(Edit.touch.arguments)
+    expect checked_areas() == after_grow_and_touch
+  })
+}
+
+// This also interrupts the run that follows the interrupted recovery.
+test "a paint that finds a journal is complete or absent too" with scenarios {
+  with_tool(() => {
+    leave_journal(:halfway)
+    check_all_or_nothing(Edit.touch.arguments, reads: queries)
   })
 }
 

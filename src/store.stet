@@ -97,6 +97,13 @@ fn Store.check_corner(self, point: Point) {
 pub fn paint(folder: Path, polygon: Polygon, cover: Cover) -> Painted {
   claim if succeeds { Draft.commit returned _ }
 
+  // A commit replaces any journal, so one that was left behind has to be applied first.
+  claim before Draft.start(_, _, _, _) {
+    any journal.open(opened) returned found {
+      opened == folder and (found is none or Journal.apply returned _)
+    }
+  }
+
   // A polygon with a corner off the map is refused, and no other is taken for one.
   claim before painting.paint(_, side, _, _) { is_on_map(polygon, side) }
   claim if fails OffTheMap(_) {
