@@ -38,7 +38,13 @@ Boundary is cli.Cli { corners as "CORNER", file as "--from FILE" }
 
 type BadPolygon = not_a_point(position: Int) | too_few_corners
 
+// Queries never write. The commands create and paint are the only ways to change a file.
+claim never uses files except [files.read, store.lock, store.create, store.paint]
+
 fn run(command: Command) {
+  claim before store.create(_, _, _, _) { command is :create(_, _) }
+  claim before store.paint(_, _, _) { command is :paint(_, _, _) }
+
   match command {
     :create(map, new) => store.create(map.path(), new.side, new.cover, new.page_size)
     :paint(map, cover, boundary) => paint(map.path(), read_polygon(boundary), cover)

@@ -220,6 +220,19 @@ test "a paint that finds a journal is complete or absent too" with scenarios {
   })
 }
 
+test "queries never write, whatever was left behind" with scenarios {
+  progress = each(Progress.all)
+  with_tool(() => {
+    leave_journal(progress)
+    write_file("m/journal.draft", "half a draft")
+    before = main_host().edit_disk(disk => (disk.changes_tried, disk.files))
+    expect checked_areas() == after_grow
+    for query in queries { _ = output(query) }
+    expect run_command("area nowhere").exit_code == 1
+    expect main_host().edit_disk(disk => (disk.changes_tried, disk.files)) == before
+  })
+}
+
 test "two commands at once act as if one ran after the other" with scenarios {
   other = each("paint m woodland 64,0 64,64 7,40", "area m 3,3 61,45", "patch m 63,0")
   paints_first = each(true, false)

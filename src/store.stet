@@ -26,13 +26,16 @@ pub data Painted { changed_cells: Int, delay: io.Error? }
 
 fn pages_path(folder: Path) -> Path { "{folder}/pages" }
 
+// It's the folder itself that's locked. Without the slash, taking the lock could make a file.
+fn lock_path(folder: Path) -> Path { "{folder}/" }
+
 pub fn create(folder: Path, side: Side, cover: Cover, page_size: PageSize) {
   // It never replaces a file, and only makes a map where it has found no journal.
   claim never uses files except [files.read, io.make_folders, io.lock, io.save_new]
   claim before io.save_new(_, _, _) { last io.exists(journal.path(folder)) returned false }
 
   io.make_folders(folder)
-  _lock = io.lock("{folder}/")
+  _lock = io.lock(lock_path(folder))
 
   // Another map's journal would be taken for this one's.
   if io.exists(journal.path(folder)) { fail io.error(journal.path(folder), :exists) }
@@ -42,8 +45,12 @@ pub fn create(folder: Path, side: Side, cover: Cover, page_size: PageSize) {
 pub fn open(folder: Path) -> Store { open_locked(folder, lock(folder, shared: true)) }
 
 fn lock(folder: Path, shared: Bool) -> io.Lock {
+  // Queries use this too.
+  claim never uses files except [files.read, io.lock]
+  claim before io.lock(path, _, _) { path == lock_path(folder) }
+
   if not io.exists(pages_path(folder)) { fail NoMap { folder: folder.display() } }
-  io.lock("{folder}/", shared: shared)
+  io.lock(lock_path(folder), shared: shared)
 }
 
 fn open_locked(folder: Path, take held: io.Lock) -> Store {
