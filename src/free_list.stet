@@ -15,6 +15,11 @@ pub fn FreeList.new(first: PageRef?) -> FreeList { FreeList { unread: first } }
 pub fn FreeList.push(edit self, number: u32) { @in_hand.push(number) }
 
 pub fn FreeList.pop(edit self) -> u32? {
+  // A list page is only trusted if it has the checksum that the chain keeps for it.
+  claim if succeeds and (old @in_hand).is_empty() and old @unread is some(page) {
+    pages.read_checked(page) returned _
+  }
+
   if @in_hand.is_empty() and @unread is some(page) {
     bytes = pages.read_checked(page)
     @in_hand.push(page.number)

@@ -34,6 +34,16 @@ test "each freed page is given out once, across saves" (steps: List<Step>) {
   expect left.sorted() == expected.keys().sorted()
 }
 
+test "a change to any byte of a list page is noticed before a page is given out" {
+  var list = FreeList.new(none), page = List<u8>()
+  for number in [u32(7), 8, 9] { list.push(number) }
+  list = FreeList.new(list.save(256, (_, bytes) => page.extend(bytes)))
+  at = each(0..256)
+  page[at] ^= 1
+  Pages.used[9] = page
+  expect list.pop() fails Damaged { page: 9, problem: :wrong_checksum }
+}
+
 test "the layout stays as it is" {
   var list = FreeList.new(PageRef { number: 3, checksum: 77 }), written = Map<u32, List<u8>>()
   for number in [u32(7), 8, 9] { list.push(number) }

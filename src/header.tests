@@ -16,6 +16,18 @@ test "a header reads back, unless any byte of it has changed" {
   }
 }
 
+test "a header that's cut short, or has an impossible field, is damaged" {
+  var page = Header { page_size: 256, side: 1, root: :leaf(:scrub) }.encode()
+  expect decode(page[..255]) fails Damaged { page: 0, problem: :missing }
+
+  // The page size, the side, the number of pages and the root, each with a checksum to match.
+  (at, byte) = each((9, 3), (12, 3), (16, 0), (28, 4))
+  page[at] = u8(byte)
+  page.truncate(checksum_at)
+  page.put_le32(crc.crc32c(0, page))
+  expect decode(page) fails Damaged { page: 0, problem: :malformed }
+}
+
 test "the layout stays as it is" {
   areas = Areas { meadow: 1, woodland: 2, wetland: 3, scrub: 10 }
   root = Tree.link(Box.of(Link { page: PageRef { number: 5, checksum: 88 }, side: 4, areas }))

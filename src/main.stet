@@ -7,7 +7,7 @@ import ./cover { Cover }
 import ./grid { Point, Rect, Side }
 import ./header { NotAMap }
 import ./journal { DamagedJournal }
-import ./pages { Damaged, MapFull, PageSize }
+import ./pages { Damaged, MapFull, PageSize, Pages }
 import ./polygon { Polygon }
 import ./store { NoMap, OffTheMap }
 
@@ -40,6 +40,9 @@ type BadPolygon = not_a_point(position: Int) | too_few_corners
 
 // Queries never write. The commands create and paint are the only ways to change a file.
 claim never uses files except [files.read, store.lock, store.create, store.paint]
+
+// No page of the tree or the free list is read without being compared with a checksum.
+claim never uses Pages except [pages.read_checked]
 
 fn run(command: Command) {
   claim before store.create(_, _, _, _) { command is :create(_, _) }

@@ -384,6 +384,53 @@ test "a page that's damaged, out of date or cut off gives an error or the right 
   })
 }
 
+// The paint needs every page of the tree and the free list. Byte 12 of a list page is the first
+// number that it lists, so some of these changes list a page that the tree uses.
+test "a paint over a damaged page fails and changes nothing, or the page was free" with scenarios {
+  zigzag = List.filled_by(17, at => "{at % 2 * 128},{at * 8}").join(" ")
+  paint = "paint m scrub {zigzag}"
+  with_tool(() => {
+    write_file("m/pages", golden_pages_after)
+    printed = output(paint)
+    painted = pages_file()
+    expect painted.size > golden_pages_after.size  // So each free page has been written over.
+
+    var refused = Set<Int>()
+    for number in 1..golden_pages_after.size / 256 {
+      for bit in 0..4 {
+        var damaged = copy golden_pages_after
+        damaged[256 * number + 12] ^= u8(1 << bit)
+        write_file("m/pages", damaged)
+        result = run_command(paint)
+        if result.exit_code == 0 {
+          expect result.stdout == printed and pages_file() == painted
+        } else {
+          expect result == failure(1, "the map is damaged: page {number} has the wrong checksum")
+          expect pages_file() == damaged and read_file_bytes("m/journal") is none
+          refused.add(number)
+        }
+      }
+    }
+
+    expect refused.size == 5 + 2  // The tree's pages, and the list pages.
+  })
+}
+
+test "a damaged journal stops every command, and isn't applied or removed" with scenarios {
+  with_tool(() => {
+    var damaged = copy golden_journal
+    damaged[100] ^= 1
+    write_file("m/pages", golden_pages)
+    write_file("m/journal", damaged)
+    for command in queries + [Edit.touch.arguments] {
+      expect run_command(command)
+        == failure(1, "the map is damaged: its journal has the wrong checksum")
+    }
+
+    expect pages_file() == golden_pages and read_file_bytes("m/journal") == damaged
+  })
+}
+
 test "check finds a damaged page that a query doesn't need" with scenarios {
   with_tool(() => {
     _ = output("create m --side 4 --page-size 256")

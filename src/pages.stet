@@ -55,6 +55,7 @@ pub fn seal(edit contents: List<u8>, size: Size) -> u32 {
 }
 
 pub fn load(link: Link) -> Quad {
+  claim if succeeds { read_checked(link.page) returned _ }
   claim if succeeds { result.side == link.side and result.areas() == link.areas }
 
   bytes = read_checked(link.page)
