@@ -3,13 +3,13 @@
 import cli
 import io
 import system
-import ./cover { Cover }
+import ./cover { Areas, Cover }
 import ./grid { Point, Rect, Side }
 import ./header { NotAMap }
 import ./journal { DamagedJournal }
 import ./pages { Damaged, MapFull, PageSize, Pages }
 import ./polygon { Polygon }
-import ./store { NoMap, OffTheMap }
+import ./store { NoMap, OffTheMap, Store }
 
 // Keeps a map of land cover in a folder. A point is X,Y, counted in cells from the northwest.
 type Command =
@@ -86,9 +86,38 @@ fn paint(folder: Path, polygon: Polygon, cover: Cover) {
   }
 }
 
+spec fn is_asked_for(rect: Rect, corners: [Point], side: Int) -> Bool {
+  if corners is [a, b] {
+    (rect.left, rect.right) == (min(a.x, b.x), max(a.x, b.x))
+      and (rect.top, rect.bottom) == (min(a.y, b.y), max(a.y, b.y))
+  } else {
+    rect.left == 0 and rect.top == 0 and rect.right == side and rect.bottom == side
+  }
+}
+
 fn print_areas(folder: Path, corners: Corners) {
+  // It prints the areas of the rectangle that was asked for, or else the whole map's.
+  claim before Store.areas(map, rect) { is_asked_for(rect, corners, map.header.side) }
+  claim if succeeds {
+    last Store.areas returned areas and print_totals(areas) called
+  }
+
   map = store.open(folder)
-  areas = map.areas(if corners is [a, b] { Rect.between(a, b) } else { map.square().rect() })
+  print_totals(map.areas(if corners is [a, b] { Rect.between(a, b) } else { map.square().rect() }))
+}
+
+fn print_totals(areas: Areas) {
+  claim Console.print.calls.size == 5
+  claim before Console.print(line) {
+    match Console.print.calls.size {
+      0 => line == "meadow {areas.meadow}"
+      1 => line == "woodland {areas.woodland}"
+      2 => line == "wetland {areas.wetland}"
+      3 => line == "scrub {areas.scrub}"
+      else => line == "total {areas.meadow + areas.woodland + areas.wetland + areas.scrub}"
+    }
+  }
+
   for cover in Cover.all { Console.print("{cover.name} {areas.of(cover)}") }
   Console.print("total {areas.total()}")
 }

@@ -6,6 +6,7 @@ import io
 import ./audit { Summary }
 import ./cover { Areas, Cover }
 import ./grid { Point, Rect, Side, Square }
+import ./ground { Shelf, count_cells, is_whole, pages_agree_with }
 import ./header { Header, header_bytes }
 import ./journal { Draft, Journal }
 import ./pages { Damaged, PageChanges, PageSize, Pages }
@@ -72,9 +73,22 @@ Store is Pages {
 
 pub fn Store.square(self) -> Square { Square { x: 0, y: 0, side: @header.side } }
 
+// The map's whole tree is on the shelf, and so is each page that has been loaded or saved.
+spec fn Store.is_read_from(self, shelf: Shelf) -> Bool {
+  pages_agree_with(shelf) and is_whole(shelf, @header.root, @header.side)
+}
+
 pub fn Store.areas(self, rect: Rect) -> Areas {
   // A rectangle that runs off the map is refused, and no other is taken for one.
   claim (fails OffTheMap(_)) == not @square().rect().encloses(rect)
+
+  // The answer is for all of the rectangle, and each area is an exact count of its cells.
+  claim if succeeds { result.total() == rect.cells() }
+  claim every shelf: Shelf, cover: Cover {
+    if succeeds and @is_read_from(shelf) {
+      result.of(cover) == count_cells(shelf, @header.root, @square(), rect, cover)
+    }
+  }
 
   @check_corner(Point { x: rect.right, y: rect.bottom })
   with Pages = self { survey.areas_in(@header.root, @square(), rect) }
