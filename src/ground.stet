@@ -62,7 +62,7 @@ pub spec fn count_cells(shelf: Shelf, node: Tree, square: Square, rect: Rect, co
     .sum(y => count_in_row(shelf, node, square, rect, cover, y))
 }
 
-spec fn count_in_row(
+pub spec fn count_in_row(
   shelf: Shelf,
   node: Tree,
   square: Square,

@@ -78,6 +78,16 @@ fn parse_points(bytes: [u8]) -> List<Point> {
 }
 
 fn paint(folder: Path, polygon: Polygon, cover: Cover) {
+  // It only reports a polygon that has been committed, and prints that paint's own count.
+  claim before Console.print(line) {
+    any store.paint(place, drawn, given) returned painted {
+      place == folder
+        and drawn == polygon
+        and given == cover
+        and line.starts_with("{painted.changed_cells} cell")
+    }
+  }
+
   painted = store.paint(folder, polygon, cover)
   cells = painted.changed_cells
   Console.print("{cells} {if cells == 1 { "cell" } else { "cells" }} changed to {cover.name}")

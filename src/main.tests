@@ -297,8 +297,13 @@ test "a new map isn't made beside another map's journal" with scenarios {
 }
 
 fn paint_both(stroke: Stroke, edit expected: Grid) {
-  _ = output("paint m {stroke.cover.name} {stroke.polygon().map(at => "{at}").join(" ")}")
+  before = copy expected.cells
   expected.paint(stroke)
+  var changed = 0
+  for at, cover in before { changed += Int(expected.cells[at] != cover) }
+  noun = if changed == 1 { "cell" } else { "cells" }
+  expect output("paint m {stroke.cover.name} {stroke.polygon().map(at => "{at}").join(" ")}")
+    == "{changed} {noun} changed to {stroke.cover.name}\n"
 }
 
 fn expect_same_as(expected: Grid) {

@@ -6,7 +6,7 @@
 part proofs/painting
 
 import ./cover { Cover }
-import ./grid { Side, Square }
+import ./grid { Point, Side, Square }
 import ./ground { Shelf, cover_at, is_whole, pages_agree_with }
 import ./pages { PageChanges }
 import ./polygon { Outline, Polygon, is_inside }
@@ -35,6 +35,30 @@ pub fn paint(take root: Tree, side: Side, polygon: Polygon, cover: Cover) -> Tre
 
   painted = paint_square(root, Outline.of(polygon, Square { x: 0, y: 0, side }), cover)
   if painted is :split(_) { saved(painted, side) } else { painted }
+}
+
+// Counts, one by one, the cells that are inside the polygon and don't have the cover yet.
+pub spec fn count_changes(
+  shelf: Shelf,
+  root: Tree,
+  whole: Square,
+  polygon: [Point],
+  cover: Cover,
+) -> Int {
+  range_list(whole.y, whole.y + whole.side)
+    .sum(y => count_changes_in_row(shelf, root, whole, polygon, cover, y))
+}
+
+spec fn count_changes_in_row(
+  shelf: Shelf,
+  root: Tree,
+  whole: Square,
+  polygon: [Point],
+  cover: Cover,
+  y: Int,
+) -> Int {
+  range_list(whole.x, whole.x + whole.side)
+    .count(x => is_inside(polygon, x, y) and cover_at(shelf, root, whole, x, y) != cover)
 }
 
 fn paint_square(take node: Tree, outline: Outline, cover: Cover) -> Tree {

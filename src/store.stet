@@ -131,6 +131,13 @@ pub fn paint(folder: Path, polygon: Polygon, cover: Cover) -> Painted {
     any open_locked returned map { not is_on_map(polygon, map.header.side) }
   }
 
+  // What's committed is this polygon, and the count is the one for it.
+  claim before Store.commit_polygon(_, place, drawn, given) {
+    place == folder and drawn == polygon and given == cover
+  }
+
+  claim if succeeds { Store.commit_polygon returned result.changed_cells }
+
   held = lock(folder, shared: false)
   target = io.open_to_write(pages_path(folder), create: false)
   apply_journal(folder, target)
@@ -149,6 +156,18 @@ pub fn paint(folder: Path, polygon: Polygon, cover: Cover) -> Painted {
 
 // Returns the number of cells that changed.
 fn Store.commit_polygon(self, folder: Path, polygon: Polygon, cover: Cover) -> Int {
+  // The root that's committed is the map's own, with the polygon painted on it.
+  claim before Transaction.commit(_, committed) {
+    painting.paint(@header.root, @header.side, polygon, cover) returned committed
+  }
+
+  // The count is of the cells inside the polygon that had another cover.
+  claim every shelf: Shelf {
+    if succeeds and @is_read_from(shelf) {
+      result == painting.count_changes(shelf, @header.root, @square(), polygon, cover)
+    }
+  }
+
   Header { page_size, side, page_count, root, .. } = @header
   var change = Transaction(@header, Draft.start(folder, pages_path(folder), page_size, page_count))
   painted = with Pages = self, PageChanges = edit change {
@@ -156,6 +175,15 @@ fn Store.commit_polygon(self, folder: Path, polygon: Polygon, cover: Cover) -> I
   }
 
   change.commit(painted)
+  prove every shelf: Shelf {
+    if @is_read_from(shelf) {
+      painted.area_of(side, cover) - root.area_of(side, cover)
+        == painting.count_changes(shelf, root, @square(), polygon, cover)
+    }
+  } by {
+    painting.area_grows_by_changes(shelf, root, painted, @square(), polygon, cover)
+  }
+
   painted.areas(side).of(cover) - root.areas(side).of(cover)
 }
 

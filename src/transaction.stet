@@ -35,6 +35,15 @@ fn Transaction.grow(edit self) -> u32 {
 pub fn Transaction.commit(take self, take root: Tree) {
   claim if succeeds { Draft.commit returned _ }
 
+  // The journal's last page is a header that has this root.
+  claim before Draft.commit(_) {
+    last Header.encode(written) returned page
+      and written.root == root
+      and last Draft.add(_, number, added) returned _
+      and number == 0
+      and added == page
+  }
+
   var draft = take @draft
   free_list = (take @free).save(@header.page_size, (number, bytes) => draft.add(number, bytes))
   draft.add(0, Header { ..@header, free_list, root }.encode())

@@ -175,7 +175,7 @@ proof fn count_in_two(
 }
 
 // The areas that a tree records are those of its cells.
-proof fn count_in_whole(shelf: Shelf, node: Tree, square: Square, rect: Rect, cover: Cover) {
+pub proof fn count_in_whole(shelf: Shelf, node: Tree, square: Square, rect: Rect, cover: Cover) {
   require is_whole(shelf, node, square.side), rect.encloses(square.rect())
   decreases square.side
   claim count_cells(shelf, node, square, rect, cover) == node.area_of(square.side, cover)

@@ -38,3 +38,32 @@ spec fn is_same(shelf: Shelf, a: Tree, b: Tree, side: Int) -> Bool {
   is_whole(shelf, a, side) == is_whole(shelf, b, side)
     and (a == b or (ground.quad_of(shelf, a) is some(quad) and ground.quad_of(shelf, b) == quad))
 }
+
+// A paint only adds cells to its cover, so that one area tells how many cells have changed.
+pub proof fn area_grows_by_changes(
+  shelf: Shelf,
+  before: Tree,
+  after: Tree,
+  whole: Square,
+  polygon: [Point],
+  cover: Cover,
+) {
+  require is_whole(shelf, before, whole.side), is_whole(shelf, after, whole.side)
+  require every x: Int, y: Int {
+    if whole.rect().has(x, y) {
+      cover_at(shelf, after, whole, x, y)
+        == if is_inside(polygon, x, y) { cover } else { cover_at(shelf, before, whole, x, y) }
+    }
+  }
+
+  claim after.area_of(whole.side, cover) - before.area_of(whole.side, cover)
+    == count_changes(shelf, before, whole, polygon, cover)
+
+  ground.count_in_whole(shelf, before, whole, whole.rect(), cover)
+  ground.count_in_whole(shelf, after, whole, whole.rect(), cover)
+  prove every y in whole.y..whole.y + whole.side {
+    ground.count_in_row(shelf, after, whole, whole.rect(), cover, y)
+      == ground.count_in_row(shelf, before, whole, whole.rect(), cover, y)
+        + count_changes_in_row(shelf, before, whole, polygon, cover, y)
+  }
+}
