@@ -3,16 +3,14 @@
 // A leaf that's reached sends out a strip of cells along each of its sides. A strip rises only as
 // far as the smallest square that holds it, and then goes down to the leaves that it touches. So
 // the flood finishes what it can of one square before it moves on, and seldom needs a page again.
-import bitset { BitSet }
-import lru { Lru }
 import ./cover { Cover }
 import ./grid { Point, Rect, Side, Square }
-import ./pages
+import ./marks { Marks, root_mark }
 import ./survey
-import ./tree { Link, Quad, Tree }
+import ./tree { Quad, Tree }
 
 // How much of the tree stays in memory, by its size on disk. Decoded, it's about 40 times as large.
-const cache_bytes = 1 << 20
+const usual_cache_bytes = 1 << 20
 
 pub data Patch { cover: Cover, cells: Int }
 
@@ -21,16 +19,11 @@ type Flood {
   map_side: Side,
   cells: Int = 0,
   strips: List<Rect> = [],  // those that haven't gone down yet
-
-  // A leaf is marked by the position of its four-bit code, counted from its page's first mark.
-  reached: BitSet = BitSet.new(),
-  first_marks: Map<u32, Size> = Map(),
-  marks_used: Size = 0,
-  cache: Lru<u32, Frozen<Quad>> = Lru.new(cache_bytes, cache_bytes),
+  marks: Marks,
 }
 
 // The patch that has the cell `spot`. `root` is a leaf or a Link.
-pub fn around(root: Tree, side: Side, spot: Point) -> Patch {
+pub fn around(root: Tree, side: Side, spot: Point, cache_bytes: Size = usual_cache_bytes) -> Patch {
   require spot.x < side and spot.y < side
   proved require root.fits(side)
 
@@ -39,26 +32,26 @@ pub fn around(root: Tree, side: Side, spot: Point) -> Patch {
   areas = survey.areas_in(root, whole, cell)
   cover = Cover.all.first_where(cover => areas.of(cover) == 1) else panic("a cell has a cover")
 
-  var flood = Flood { cover, map_side: side, marks_used: 1 }
-  flood.enter(root, whole, cell, leaf_mark: 0, body_mark: 1)
+  var flood = Flood { cover, map_side: side, marks: Marks.new(root, whole, cache_bytes) }
+  flood.enter(root, whole, cell, own_mark: root_mark, body_mark: root_mark + 1)
   Patch { cover, cells: flood.cells }
 }
 
 // Floods all that the strip leads to within the square, and leaves the strips that lead out of it.
-// `leaf_mark` is the position of the node's own code, and `body_mark` that of its first quarter's.
+// `own_mark` is the position of the node's own code, and `body_mark` that of its first quarter's.
 fn Flood.enter(
   edit self,
   node: Tree,
   square: Square,
   strip: Rect,
-  leaf_mark: Size,
+  own_mark: Size,
   body_mark: Size,
 ) {
   match node {
-    :leaf(cover) => if cover == @cover and @reached.add(leaf_mark) { @fill(square.rect()) }
+    :leaf(cover) => if cover == @cover and @marks.reach(own_mark, square) { @fill(square.rect()) }
     :split(quad) => @enter_quad(quad.value, square, strip, body_mark)
     :link(link) => if link.areas.of(@cover) > 0 {
-      (quad, first_mark) = @page(link.value)
+      (quad, first_mark) = @marks.open(own_mark, link.value, square)
       @enter_quad(quad.value, square, strip, first_mark)
     }
   }
@@ -106,21 +99,4 @@ fn Flood.fill(edit self, leaf: Rect) {
   if leaf.bottom < @map_side {
     @strips.push(Rect { ..leaf, top: leaf.bottom, bottom: leaf.bottom + 1 })
   }
-}
-
-// Returns the link's Quad, and the page's first mark.
-fn Flood.page(edit self, link: Link) -> (Frozen<Quad>, Size) {
-  number = link.page.number
-  quad = @cache.get(number) else {
-    loaded = Frozen.of(pages.load(link))
-    _ = @cache.put(number, loaded, loaded.bytes)
-    loaded
-  }
-
-  if not @first_marks.has(number) {
-    @first_marks[number] = @marks_used
-    @marks_used += 2 * quad.bytes
-  }
-
-  (quad, @first_marks[number])
 }

@@ -51,9 +51,10 @@ test "so does the patch around every cell of a small, speckled map" (seed: u16) 
 
   ground = Grid { width: side, cells }
   root = tree_of(ground, Square { x: 0, y: 0, side }, edit rng)
+  cache_bytes = [0, 50, usual_cache_bytes][rng.below(3)]
   for y in 0..side {
     for x in 0..side {
-      expect around(root, side, Point { x, y })
+      expect around(root, side, Point { x, y }, cache_bytes)
         == Patch { cover: ground.at(x, y), cells: ground.patch_cells(x, y) }
     }
   }

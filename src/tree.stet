@@ -31,6 +31,13 @@ pub type Quarters = [Tree; 4]
 // A square that has been quartered. Only `join` makes one.
 pub type Quad { pub readonly side: Side, pub readonly quarters: Quarters, pub readonly bytes: Int }
   claim @side > 1 and every quarter in 0..4 { @quarters[quarter].fits(@side / 2) }
+  claim @bytes >= quad_bytes
+  claim @bytes
+    == quad_bytes
+      + @quarters[0].bytes()
+      + @quarters[1].bytes()
+      + @quarters[2].bytes()
+      + @quarters[3].bytes()
 
   // Four sibling squares with the same cover are always merged.
   claim not (@quarters[0] is :leaf(_)
