@@ -78,11 +78,11 @@ proof fn count_in_leaf(shelf: Shelf, own: Cover, square: Square, rect: Rect, cov
   sum_between(square.y, square.y + square.side, rect.top, rect.bottom, width)
 }
 
-proof fn count_between(from: Int, to: Int, low: Int, high: Int) {
+pub proof fn count_between(from: Int, to: Int, low: Int, high: Int) {
   claim range_list(from, to).count(at => low <= at < high) == max(min(to, high) - max(from, low), 0)
 }
 
-proof fn sum_between(from: Int, to: Int, low: Int, high: Int, each_one: Int) {
+pub proof fn sum_between(from: Int, to: Int, low: Int, high: Int, each_one: Int) {
   claim range_list(from, to).sum(at => if low <= at < high { each_one } else { 0 })
     == each_one * max(min(to, high) - max(from, low), 0)
 }
@@ -188,5 +188,37 @@ pub proof fn count_in_whole(shelf: Shelf, node: Tree, square: Square, rect: Rect
     count_in_whole(shelf, quad.quarters[1], square.quarter(1), rect, cover)
     count_in_whole(shelf, quad.quarters[2], square.quarter(2), rect, cover)
     count_in_whole(shelf, quad.quarters[3], square.quarter(3), rect, cover)
+  }
+}
+
+// A square in which the tree records no area for a cover has no cell with it.
+pub proof fn no_area_means_no_cell(
+  shelf: Shelf,
+  node: Tree,
+  square: Square,
+  cover: Cover,
+  x: Int,
+  y: Int,
+) {
+  require is_whole(shelf, node, square.side)
+  decreases square.side
+  claim node.area_of(square.side, cover) >= Int(cover_at(shelf, node, square, x, y) == cover)
+
+  if quad_of(shelf, node) is some(quad) {
+    no_area_means_no_cell(shelf, quad.quarters[0], square.quarter(0), cover, x, y)
+    no_area_means_no_cell(shelf, quad.quarters[1], square.quarter(1), cover, x, y)
+    no_area_means_no_cell(shelf, quad.quarters[2], square.quarter(2), cover, x, y)
+    no_area_means_no_cell(shelf, quad.quarters[3], square.quarter(3), cover, x, y)
+  }
+}
+
+// A rectangle of one cell has no area with any other cover than that cell's.
+pub proof fn count_in_cell(shelf: Shelf, node: Tree, square: Square, cell: Rect, cover: Cover) {
+  require cell.right == cell.left + 1, cell.bottom == cell.top + 1
+  require cover_at(shelf, node, square, cell.left, cell.top) != cover
+  claim count_cells(shelf, node, square, cell, cover) == 0
+
+  prove every y in square.y..square.y + square.side {
+    count_in_row(shelf, node, square, cell, cover, y) == 0
   }
 }
