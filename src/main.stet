@@ -133,6 +133,11 @@ fn print_totals(areas: Areas) {
 }
 
 fn print_patch(folder: Path, cell: Point) {
+  // It prints the patch around the cell that was asked for.
+  claim before Console.print(line) {
+    last Store.patch(_, cell) returned found and line == "{found.cover.name} {found.cells}"
+  }
+
   patch = store.open(folder).patch(cell)
   Console.print("{patch.cover.name} {patch.cells}")
 }

@@ -13,6 +13,7 @@ import ./pages { Damaged, PageChanges, PageSize, Pages }
 import ./painting
 import ./patch { Patch }
 import ./polygon { Polygon }
+import ./reach { Search }
 import ./survey
 import ./transaction { Transaction }
 
@@ -96,6 +97,14 @@ pub fn Store.areas(self, rect: Rect) -> Areas {
 
 pub fn Store.patch(self, spot: Point) -> Patch {
   claim (fails OffTheMap(_)) == (spot.x >= @header.side or spot.y >= @header.side)
+
+  // The answer is the patch around this cell of this map.
+  claim every shelf: Shelf {
+    if succeeds and @is_read_from(shelf) {
+      search = Search { shelf, root: @header.root, side: @header.side, spot }
+      result.cover == search.cover_at(spot.x, spot.y) and result.cells == search.patch_cells()
+    }
+  }
 
   if not @square().rect().has(spot.x, spot.y) { fail OffTheMap { point: spot, side: @header.side } }
   with Pages = self { patch.around(@header.root, @header.side, spot) }
