@@ -88,7 +88,12 @@ spec fn is_counted(
     and cover_at(shelf, node, square, x, y) == cover
 }
 
-pub spec fn cells_in_both(a: Rect, b: Rect) -> Int {
+pub spec fn cells_in_both(a: Rect, b: Rect) -> Int { columns_in_both(a, b) * rows_in_both(a, b) }
+
+spec fn columns_in_both(a: Rect, b: Rect) -> Int {
   max(min(a.right, b.right) - max(a.left, b.left), 0)
-    * max(min(a.bottom, b.bottom) - max(a.top, b.top), 0)
+}
+
+spec fn rows_in_both(a: Rect, b: Rect) -> Int {
+  max(min(a.bottom, b.bottom) - max(a.top, b.top), 0)
 }

@@ -41,6 +41,7 @@ fn areas_in_quad(quad: Quad, square: Square, rect: Rect) -> Areas {
     }
   }
 
+  proof ground.overlap_by_quarters(square, rect)  // The prover only sometimes finds this itself.
   northwest = areas_in(quad.quarters[0], square.quarter(0), rect)
   northeast = areas_in(quad.quarters[1], square.quarter(1), rect)
   southwest = areas_in(quad.quarters[2], square.quarter(2), rect)

@@ -222,3 +222,18 @@ pub proof fn count_in_cell(shelf: Shelf, node: Tree, square: Square, cell: Rect,
     count_in_row(shelf, node, square, cell, cover, y) == 0
   }
 }
+
+pub proof fn overlap_by_quarters(square: Square, rect: Rect) {
+  require square.side > 1
+  claim cells_in_both(square.rect(), rect)
+    == cells_in_both(square.quarter(0).rect(), rect)
+      + cells_in_both(square.quarter(1).rect(), rect)
+      + cells_in_both(square.quarter(2).rect(), rect)
+      + cells_in_both(square.quarter(3).rect(), rect)
+
+  // The overlap's width and its height each split in two.
+  (first, last) = (square.quarter(0).rect(), square.quarter(3).rect())
+  prove columns_in_both(square.rect(), rect)
+    == columns_in_both(first, rect) + columns_in_both(last, rect)
+  prove rows_in_both(square.rect(), rect) == rows_in_both(first, rect) + rows_in_both(last, rect)
+}
