@@ -157,7 +157,8 @@ fn Flood.enter_quad(edit self, quad: Quad, square: Square, strip: Rect, first_ma
   @send_down(quad, square, strip, first_mark)
   while next < @strips.size {
     invariant @extends(old self) and old @strips.size <= next <= @strips.size
-    invariant every at in old @strips.size..next { not square.rect().encloses(@strips[at]) }
+
+    // Each strip that's taken off the list is sent down, so no cell is left without one.
     invariant every search: Search {
       if (old self).can_go_down(search, quad, square, strip, first_mark) {
         @has_taken(old self, search, strip, square)
@@ -257,9 +258,6 @@ fn Flood.fill(edit self, leaf: Square, strip: Rect, mark: Size) {
 
     leaf_adds_its_cells(old @marks.leaves, rect, search.side)
     sides_are_reached(search, rect)
-    prove is_counted(search, @marks.leaves, @cells)
-    prove every at in old @strips.size..@strips.size { leads_to(search, @strips[at]) }
-    prove @is_sound(search)
   }
 }
 

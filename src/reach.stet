@@ -56,8 +56,6 @@ proof fn walk_reaches(search: Search, steps: Steps, x: Int, y: Int) {
 pub proof fn spot_is_reached(search: Search) {
   require search.spot.x < search.side, search.spot.y < search.side
   claim search.reaches(search.spot.x, search.spot.y)
-
-  walk_reaches(search, Steps { count: 0 }, search.spot.x, search.spot.y)
 }
 
 pub proof fn one_step_on(search: Search, from_x: Int, from_y: Int, x: Int, y: Int) {

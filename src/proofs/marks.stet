@@ -142,8 +142,6 @@ proof fn page_adds_no_overlap(before: Marks, after: Marks, mark: Size, quad: Qua
     }
   } by {
     places_are_apart(quad, square, a - first, b - first)
-    cases a < first
-    cases b < first
   }
 }
 

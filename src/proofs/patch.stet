@@ -133,7 +133,7 @@ proof fn walk_in_leaf(search: Search, leaf: Rect, from: Point, x: Int, y: Int) {
   } else if y != from.y {
     nearer = if y < from.y { y + 1 } else { y - 1 }
     walk_in_leaf(search, leaf, from, x, nearer)
-    reach.one_step_on(search, x, nearer, x, y)
+    reach.one_step_on(search, x, nearer, x, y)  // As above, but along a column.
   }
 }
 
