@@ -33,6 +33,7 @@ SPEC.md leaves these open. Each has the answer that the program gives today.
   first, and fails if it can't.
 - A paint that fails or is killed may still have happened, whole. Until the next paint, a power cut
   may then undo it, whole, even if a query has seen it. Running it again is harmless.
+- A journal has the permissions of the map's file.
 - Queries never write, even after a crash.
 - Nothing repairs damage. A command that needs a damaged page fails, even one that would paint over
   it.

@@ -1,3 +1,4 @@
+import file_details
 import system { FakeDisk }
 
 with Fs, Disk, FileInfo, FileControl = FakeDisk.new()
@@ -45,6 +46,16 @@ test "a journal that's changed or cut anywhere is refused" {
   if each(true, false) { bytes[at] ^= 1 } else { bytes.truncate(at) }
   io.save("m/journal", bytes)
   expect open("m") fails DamagedJournal {}
+}
+
+// Whoever may read the map has to be able to read its journal, and nobody else should.
+test "a journal has the permissions of the map's file" {
+  mode = each(0o600, 0o664)
+  io.make_folders("m")
+  io.save("m/pages", page_of(1))
+  file_details.chmod("m/pages", mode)
+  Draft.start("m", "m/pages", 256, 1).commit()
+  expect file_details.metadata_of(io.open("m/journal")).mode == mode
 }
 
 test "the layout stays as it is" {

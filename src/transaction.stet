@@ -27,6 +27,12 @@ pub Transaction is PageChanges {
 }
 
 fn Transaction.grow(edit self) -> u32 {
+  // The page is a new one at the end of the file, so its number can't be in use.
+  claim fails == (old @header.page_count == u32.max_value())
+  claim if succeeds {
+    result == old @header.page_count and @header.page_count == result + 1
+  }
+
   number = @header.page_count
   @header.page_count = PageCount.of(Int(number) + 1) else fail MapFull {}
   number
