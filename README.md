@@ -38,26 +38,44 @@ To copy a map, copy its whole folder while nothing is painting.
 ## What's proved
 - Four sibling squares with the same cover are always merged, and a square that's quartered has more
   than one cover. No tree that breaks this can be built, or read from a page.
-- The areas that a query finds add up to the cells of its rectangle.
-- Provided that each page reads back as it was written:
-  - A paint that succeeds gives a tree in which every cell whose center is inside the polygon has
-    the new cover, and every other cell has its old one.
-  - Each area that a query finds is the exact number of cells with that cover in its rectangle,
+- The areas that `area` prints add up to all of the rectangle that was asked for, or the whole map.
+- Provided that the header and each page read back as they were written:
+  - A paint that succeeds commits a header whose tree has the new cover in every cell whose center
+    is inside the polygon, and the old cover in every other cell.
+  - The count that `paint` prints is the number of cells inside the polygon that had another cover.
+  - Each area that `area` prints is the exact number of cells with that cover in the rectangle,
     after any number of paints.
-- A paint only succeeds after its journal has been committed by a durable rename.
+  - `patch` prints the cell's cover, and the exact number of cells that can be reached from it
+    across shared sides without leaving that cover. That holds whatever its cache keeps or drops.
+- A rectangle, a polygon or a cell that's off the map is refused and never clipped, and none that's
+  on the map is refused as being off it.
+- A paint only succeeds after its journal has been committed by a durable rename. It doesn't start
+  that journal until it has found no earlier one, or has applied the one that it found.
+- `area`, `patch` and `check` never change a file, whatever was left in the folder.
+- `create` never replaces a file, and makes no map where it finds a journal.
+
+The proofs about answers cover commands that succeed. They don't show that a command ends, or that
+it can't fail or panic. They start once the command line has been parsed, and stop where the tree
+and the header become bytes.
 
 ## What's checked at run time
-Each page that's read has to match the checksum that its parent keeps, and a page of the tree has to
-match the areas too. The header and the journal have checksums of their own. `check` reads the whole
-tree and the free list, and makes sure that each page is in just one of them.
+Each page of the tree or the free list that's read has to match the checksum that its parent keeps,
+and the compiler checks that nothing reads one in another way. A page of the tree has to match the
+areas too. The header and the journal have checksums of their own. `check` reads the whole tree and
+the free list, and makes sure that each page is in just one of them.
 
 ## What's only tested
-- That a kill, a power cut or a failing disk leaves a polygon complete or absent. That's tried at a
-  paint's file operations on a simulated disk, and by killing the real program.
-- That pages read back as they were written: their format, the free list and the journal.
-- The sizes of patches, against a walk from cell to cell.
+- That a kill, a power cut or a failing disk leaves a polygon complete or absent, and that a second
+  failure during the recovery loses nothing. That's tried at a paint's file operations on a
+  simulated disk, and the first part also by killing the real program.
+- That the header and the pages read back as they were written: their format, the free list and the
+  journal. Each layout is pinned byte for byte, and src/golden has a map and a journal from the
+  first version, which still have to open.
+- That a damaged page or journal gives an error and no wrong answer, and stops a paint that needs it
+  before anything has changed.
 - That no page is lost or used twice, and that commands at the same time act as if they took turns.
-- The command line, and what's printed.
+- That sound requests succeed, reading the command line and a file of corners, the messages and exit
+  codes, and what `check` prints.
 
 ## Speed
 A triangle with sides of about 10 million cells makes 70 million squares in a 59 MB file. Painting
