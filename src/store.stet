@@ -166,6 +166,7 @@ pub fn paint(folder: Path, polygon: Polygon, cover: Cover) -> Painted {
 // Returns the number of cells that changed.
 fn Store.commit_polygon(self, folder: Path, polygon: Polygon, cover: Cover) -> Int {
   // The root that's committed is the map's own, with the polygon painted on it.
+  claim if succeeds { Transaction.commit returned _ }
   claim before Transaction.commit(_, committed) {
     painting.paint(@header.root, @header.side, polygon, cover) returned committed
   }

@@ -41,10 +41,11 @@ fn Transaction.grow(edit self) -> u32 {
 pub fn Transaction.commit(take self, take root: Tree) {
   claim if succeeds { Draft.commit returned _ }
 
-  // The journal's last page is a header that has this root.
+  // The journal's last page is a header that has this root, for a map of the same side.
   claim before Draft.commit(_) {
     last Header.encode(written) returned page
       and written.root == root
+      and written.side == @header.side
       and last Draft.add(_, number, added) returned _
       and number == 0
       and added == page
