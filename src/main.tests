@@ -296,6 +296,29 @@ test "a new map isn't made beside another map's journal" with scenarios {
   })
 }
 
+fn journal_file() -> List<u8> { read_file_bytes("m/journal") else panic("one was left") }
+
+fn foreign_journal() -> CommandResult {
+  failure(
+    1,
+    "the journal is for another copy of the map: to keep the file pages, remove the journal",
+  )
+}
+
+test "a backup that still has the journal of an earlier backup isn't turned back" with scenarios {
+  with_tool(() => {
+    leave_journal(:not_begun)
+    write_file("backup/journal", journal_file())
+    _ = output(Edit.touch.arguments)
+    write_file("backup/pages", pages_file())
+
+    expect run_command("area backup") == foreign_journal()
+    expect run_command("paint backup wetland 0,0 1,0 1,1 0,1") == foreign_journal()
+    remove_file("backup/journal")
+    expect output("area backup") == after_grow_and_touch
+  })
+}
+
 fn paint_both(stroke: Stroke, edit expected: Grid) {
   before = copy expected.cells
   expected.paint(stroke)
