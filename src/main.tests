@@ -179,16 +179,19 @@ test "whatever stops a paint, the next one keeps its polygon if that was committ
 // How far a paint got with copying its journal into place.
 type Progress = not_begun | halfway | not_synced
 
+fn paint_into_journal(arguments: Str, progress: Progress) {
+  // A commit takes three syncs, and there's one more before the copy.
+  set_disk_fault(:error_after(if progress is :not_begun { 3 } else { 4 }))
+  painted = run_command(arguments)
+  set_disk_fault(:ok)
+  expect painted.exit_code == 0 and painted.stderr.contains("still in the journal")
+}
+
 // Makes a busy map, and leaves the polygon `grow` in its journal.
 fn leave_journal(progress: Progress) {
   make_busy_map()
   before = pages_file()
-
-  // A commit takes three syncs, and there's one more before the copy.
-  set_disk_fault(:error_after(if progress is :not_begun { 3 } else { 4 }))
-  painted = run_command(Edit.grow.arguments)
-  set_disk_fault(:ok)
-  expect painted.exit_code == 0 and painted.stderr.contains("still in the journal")
+  paint_into_journal(Edit.grow.arguments, progress)
 
   copied = pages_file()
   expect if progress is :not_begun { copied == before } else { copied.size > before.size }
@@ -319,14 +322,65 @@ test "a backup that still has the journal of an earlier backup isn't turned back
   })
 }
 
+fn paint_command(stroke: Stroke) -> Text {
+  "paint m {stroke.cover.name} {stroke.polygon().map(at => "{at}").join(" ")}"
+}
+
+// The files of one paint, and what the queries said after it.
+data Step { before: List<u8>, journal: List<u8>, after: List<u8>, answers: List<Text> }
+
+fn record_history(options: Str, paints: [Text]) -> List<Step> {
+  remove_file("m/pages")
+  _ = output("create m {options}")
+  var steps = List<Step>()
+  for paint in paints {
+    before = pages_file()
+    paint_into_journal(paint, :not_begun)
+    journal = journal_file()
+
+    // This applies the journal, and is then refused.
+    expect run_command("paint m scrub 0,0 999,0 0,1").exit_code == 2
+    answers = queries.map(query => output(query))
+    steps.push(Step { before, journal, after: pages_file(), answers })
+  }
+
+  steps
+}
+
+// The small edits leave the number of pages as it was, and the other maps have another page size
+// or another side.
+test "a journal only counts beside the file from just before or after its paint" with scenarios {
+  large = scattered_strokes(each(0..2), 3).map(stroke => paint_command(stroke))
+  small = Cover.all.map(cover => "paint m {cover.name} 9,9 10,9 10,10 9,10")
+  with_tool(() => {
+    steps = record_history("--side 128 --page-size 256", large + small)
+      + record_history("--side 128 --page-size 512", large[..1])
+      + record_history("--side 256 --page-size 256", large[..1])
+    for step in steps {
+      for file in steps.flat_map(other => [other.before, other.after]) {
+        write_file("m/pages", file)
+        write_file("m/journal", step.journal)
+        if file == step.before or file == step.after {
+          expect queries.map(query => output(query)) == step.answers
+        } else {
+          for command in queries + [Edit.touch.arguments] {
+            expect run_command(command) == foreign_journal()
+          }
+
+          expect pages_file() == file and journal_file() == step.journal
+        }
+      }
+    }
+  })
+}
+
 fn paint_both(stroke: Stroke, edit expected: Grid) {
   before = copy expected.cells
   expected.paint(stroke)
   var changed = 0
   for at, cover in before { changed += Int(expected.cells[at] != cover) }
   noun = if changed == 1 { "cell" } else { "cells" }
-  expect output("paint m {stroke.cover.name} {stroke.polygon().map(at => "{at}").join(" ")}")
-    == "{changed} {noun} changed to {stroke.cover.name}\n"
+  expect output(paint_command(stroke)) == "{changed} {noun} changed to {stroke.cover.name}\n"
 }
 
 fn expect_same_as(expected: Grid) {
