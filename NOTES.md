@@ -18,6 +18,7 @@ SPEC.md leaves these open. Each has the answer that the program gives today.
    reported as painted stays painted.
 6. No page is lost or used twice: each is in the tree or free, and free pages are used again.
 7. A damaged page is reported, and never turned into a wrong answer.
+8. A journal only counts for the file that it was written for.
 
 ## Other rules
 - A cell whose center is exactly on an edge belongs to the polygon to the east of that edge, so two
@@ -33,6 +34,9 @@ SPEC.md leaves these open. Each has the answer that the program gives today.
   first, and fails if it can't.
 - A paint that fails or is killed may still have happened, whole. Until the next paint, a power cut
   may then undo it, whole, even if a query has seen it. Running it again is harmless.
+- Beside another map's file, or an earlier or later copy of its own, a journal stops every command
+  until someone removes it. A journal from the first version only knows its file by the size and the
+  number of its pages, and a file whose header is damaged is taken to be the journal's own.
 - A journal has the permissions of the map's file.
 - Queries never write, even after a crash.
 - Nothing repairs damage. A command that needs a damaged page fails, even one that would paint over

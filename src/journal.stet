@@ -6,9 +6,11 @@
 // then copied into place, which can be done any number of times, and it's removed.
 //
 // A journal has the page size and the number of pages before the change, then each page after its
-// number, and then a checksum of all that. Each of those numbers takes four bytes.
+// number, and then a checksum of all that. Each of those numbers takes four bytes. Page 0 comes
+// twice: first as it was, which says what file the journal is for, and last as it's to be.
 import crc
 import io
+import ./header { Header, header_bytes }
 import ./pages { Damaged, PageSize }
 
 const number_bytes = 4
@@ -17,18 +19,24 @@ const buffer_bytes = 1 << 18
 
 pub data DamagedJournal {}
 
+// The journal was written for another map, or for another version of this one.
+pub data ForeignJournal {}
+
 fn draft_path(folder: Path) -> Path { "{folder}/journal.draft" }
 pub fn path(folder: Path) -> Path { "{folder}/journal" }
 
 pub type Draft { folder: Path, file: io.File, unwritten: List<u8>, checksum: u32 = 0 }
 
-// The draft gets the permissions of the file `beside`.
-pub fn Draft.start(folder: Path, beside: Path, page_size: PageSize, old_page_count: u32) -> Draft {
+// Starts a change to the file `beside`, which has this header. The draft gets its permissions.
+pub fn Draft.start(folder: Path, beside: Path, old_header: Header) -> Draft {
   discard_draft(folder)
   var opening = List<u8>()
-  opening.put_le32(u32(page_size))
-  opening.put_le32(old_page_count)
-  Draft { folder, file: io.create_new(draft_path(folder), replacing: beside), unwritten: opening }
+  opening.put_le32(u32(old_header.page_size))
+  opening.put_le32(old_header.page_count)
+  file = io.create_new(draft_path(folder), replacing: beside)
+  var draft = Draft { folder, file, unwritten: opening }
+  draft.add(0, old_header.encode())
+  draft
 }
 
 pub fn discard_draft(folder: Path) { io.remove(draft_path(folder), durable: false) }
@@ -62,25 +70,49 @@ pub type Journal {
   page_size: PageSize,
   old_page_count: u32,
   positions: Map<u32, Int>,  // where each page is in the journal
+  old_header_at: Int?,       // The first version's journals don't have it.
 }
 
-// Checks the whole journal, or returns none if there isn't one.
-pub fn open(folder: Path) -> Journal? {
+// Checks the whole journal, and that it's for the file `target`. Returns none if there isn't one.
+pub fn open(folder: Path, target: io.File) -> Journal? {
   file = io.open(path(folder)) catch io.Error { reason: :missing, .. } { return none }
+  journal = read_journal(folder, file)
+  if not journal.is_for(target) { fail ForeignJournal {} }
+  journal
+}
+
+fn read_journal(folder: Path, take file: io.File) -> Journal {
   opening = read_part(file, 0, opening_bytes)
   page_size = PageSize.of(opening.load_le32(0)) else fail DamagedJournal {}
   end = file.size() - number_bytes
 
   var positions = Map<u32, Int>(), checksum = crc.crc32c(0, opening), at = opening_bytes
+  var old_header_at: Int? = none
   while at < end {
     record = read_part(file, at, number_bytes + page_size)
-    positions[record.load_le32(0)] = at + number_bytes
+    number = record.load_le32(0)
+    if number == 0 { old_header_at = positions.get(0) }
+    positions[number] = at + number_bytes
     checksum = crc.crc32c(checksum, record)
     at += record.size
   }
 
   if read_part(file, at, number_bytes).load_le32(0) != checksum { fail DamagedJournal {} }
-  Journal { folder, file, page_size, old_page_count: opening.load_le32(number_bytes), positions }
+  old_page_count = opening.load_le32(number_bytes)
+  Journal { folder, file, page_size, old_page_count, positions, old_header_at }
+}
+
+// A header stands for its whole file, since each checksum in it covers those on the pages below.
+fn Journal.is_for(self, target: io.File) -> Bool {
+  // A header that isn't intact may have been torn as this journal was being applied.
+  start = target.read_exact(0, header_bytes) else return true
+  found = header.decode(start) catch _ { return true }
+
+  if @page(0) == found.encode() { return true }
+  match @old_header_at {
+    some(at) => read_part(@file, at, @page_size) == found.encode()
+    none => found.page_size == @page_size and found.page_count == @old_page_count
+  }
 }
 
 fn read_part(file: io.File, at: Int, size: Int) -> List<u8> {

@@ -5,11 +5,15 @@ with Fs, Disk, FileInfo, FileControl = FakeDisk.new()
 
 fn page_of(byte: u8) -> List<u8> { List.filled(256, byte) }
 
+const old_header = Header { page_size: 256, side: 8, page_count: 2, root: :leaf(:meadow) }
+
+fn reopen() -> Journal? { open("m", io.open("m/pages")) }
+
 // Starts a change to a file of two pages, which replaces one and adds another.
 fn draft_change() -> Draft {
   io.make_folders("m")
-  io.save("m/pages", page_of(1) + page_of(2))
-  var draft = Draft.start("m", "m/pages", 256, 2)
+  io.save("m/pages", old_header.encode() + page_of(2))
+  var draft = Draft.start("m", "m/pages", old_header)
   draft.add(2, page_of(9))
   draft.add(0, page_of(7))
   draft
@@ -17,12 +21,12 @@ fn draft_change() -> Draft {
 
 test "a change counts from its commit, and reaches the file when it's applied" {
   draft = draft_change()
-  expect open("m") is none
+  expect reopen() is none
 
   draft.commit()
-  journal = open("m") else panic("it was committed")
+  journal = reopen() else panic("it was committed")
   expect journal.page(0) == page_of(7) and journal.page(1) is none
-  expect io.read("m/pages") == page_of(1) + page_of(2)
+  expect io.read("m/pages") == old_header.encode() + page_of(2)
 
   journal.apply(io.open_to_write("m/pages"))
   expect io.read("m/pages") == page_of(7) + page_of(2) + page_of(9)
@@ -33,7 +37,7 @@ test "a change that's larger than the buffer reads back" {
   var draft = draft_change()
   for number in 3..3000 { draft.add(u32(number), page_of(u8(number % 251))) }
   draft.commit()
-  journal = open("m") else panic("it was committed")
+  journal = reopen() else panic("it was committed")
   for number in 3..3000 {
     expect journal.page(u32(number)) == page_of(u8(number % 251))
   }
@@ -42,10 +46,17 @@ test "a change that's larger than the buffer reads back" {
 test "a journal that's changed or cut anywhere is refused" {
   draft_change().commit()
   var bytes = io.read("m/journal")
-  at = each(0..8 + 2 * 260 + 4)
+  at = each(0..8 + 3 * 260 + 4)
   if each(true, false) { bytes[at] ^= 1 } else { bytes.truncate(at) }
   io.save("m/journal", bytes)
-  expect open("m") fails DamagedJournal {}
+  expect reopen() fails DamagedJournal {}
+}
+
+// A power cut can leave anything in a sector that was being written.
+test "a journal still counts if the file's header was torn" {
+  draft_change().commit()
+  io.open_to_write("m/pages").write_at(each(0, 7, 8, 100, 255), page_of(7))
+  expect reopen() is not none
 }
 
 // Whoever may read the map has to be able to read its journal, and nobody else should.
@@ -54,7 +65,7 @@ test "a journal has the permissions of the map's file" {
   io.make_folders("m")
   io.save("m/pages", page_of(1))
   file_details.chmod("m/pages", mode)
-  Draft.start("m", "m/pages", 256, 1).commit()
+  Draft.start("m", "m/pages", old_header).commit()
   expect file_details.metadata_of(io.open("m/journal")).mode == mode
 }
 
@@ -63,10 +74,12 @@ test "the layout stays as it is" {
   expect io.read("m/journal") == concat([
     [0, 1, 0, 0],  // the page size
     [2, 0, 0, 0],  // the number of pages before the change
+    [0, 0, 0, 0],
+    old_header.encode(),
     [2, 0, 0, 0],
     page_of(9),
     [0, 0, 0, 0],
     page_of(7),
-    u32(0x4d9ddba3).le_bytes(),
+    u32(0x32883590).le_bytes(),
   ])
 }

@@ -6,7 +6,7 @@ import system
 import ./cover { Areas, Cover }
 import ./grid { Point, Rect, Side }
 import ./header { NotAMap }
-import ./journal { DamagedJournal }
+import ./journal { DamagedJournal, ForeignJournal }
 import ./pages { Damaged, MapFull, PageSize, Pages }
 import ./polygon { Polygon }
 import ./store { NoMap, OffTheMap, Store }
@@ -167,6 +167,10 @@ fn main() -> u8 {
       NotAMap(_) => report(1, "that isn't a map in a format that this version reads")
       Damaged(e) => report(1, "the map is damaged: page {e.page} {e.problem.description}")
       DamagedJournal(_) => report(1, "the map is damaged: its journal has the wrong checksum")
+      ForeignJournal(_) => report(
+        1,
+        "the journal is for another copy of the map: to keep the file pages, remove the journal",
+      )
       MapFull(_) => report(1, "the map has run out of page numbers")
     }
   }

@@ -270,7 +270,7 @@ test "a polygon that the file has no room for is read from the journal until the
     with scenarios {
   with_tool(() => {
     _ = output("create m --side 8")
-    main_host().edit_disk(disk => disk.free_bytes = 10_000)
+    main_host().edit_disk(disk => disk.free_bytes = 14_000)
     painted = run_command("paint m scrub 0,0 8,0 8,8")
     expect painted.exit_code == 0 and painted.stderr.contains("still in the journal")
     expect output("area m") == totals(28, 0, 0, 36) and output("patch m 7,0") == "scrub 36\n"
@@ -285,7 +285,7 @@ test "a polygon that the file has no room for is read from the journal until the
 test "a new map isn't made beside another map's journal" with scenarios {
   with_tool(() => {
     _ = output("create m --side 8")
-    main_host().edit_disk(disk => disk.free_bytes = 10_000)
+    main_host().edit_disk(disk => disk.free_bytes = 14_000)
     expect run_command("paint m scrub 0,0 8,0 8,8").stderr.contains("still in the journal")
     main_host().edit_disk(disk => disk.free_bytes = 1_000_000)
     remove_file("m/pages")
@@ -439,6 +439,14 @@ test "a map and a journal from the first version can be read and painted" with s
 
     paint_both(golden_strokes[1], edit expected)
     expect_same_as(expected)
+  })
+}
+
+test "a journal from the first version is refused beside a file of another size" with scenarios {
+  with_tool(() => {
+    _ = output("create m --side 128 --page-size 256")
+    write_file("m/journal", golden_journal)
+    expect run_command("area m") == foreign_journal()
   })
 }
 

@@ -57,7 +57,7 @@ fn lock(folder: Path, shared: Bool) -> io.Lock {
 
 fn open_locked(folder: Path, take held: io.Lock) -> Store {
   file = io.open(pages_path(folder))
-  pending = journal.open(folder)
+  pending = journal.open(folder, file)
   start = pending_page(pending, 0) else file.read_exact(0, header_bytes) else file.read_all()
   Store { _lock: held, file, pending, header: header.decode(start) }
 }
@@ -128,8 +128,8 @@ pub fn paint(folder: Path, polygon: Polygon, cover: Cover) -> Painted {
   claim if succeeds { Draft.commit returned _ }
 
   // A commit replaces any journal, so one that was left behind has to be applied first.
-  claim before Draft.start(_, _, _, _) {
-    any journal.open(opened) returned found {
+  claim before Draft.start(_, _, _) {
+    any journal.open(opened, _) returned found {
       opened == folder and (found is none or Journal.apply returned _)
     }
   }
@@ -178,8 +178,8 @@ fn Store.commit_polygon(self, folder: Path, polygon: Polygon, cover: Cover) -> I
     }
   }
 
-  Header { page_size, side, page_count, root, .. } = @header
-  var change = Transaction(@header, Draft.start(folder, pages_path(folder), page_size, page_count))
+  Header { side, root, .. } = @header
+  var change = Transaction(@header, Draft.start(folder, pages_path(folder), @header))
   painted = with Pages = self, PageChanges = edit change {
     painting.paint(root, side, polygon, cover)
   }
@@ -198,5 +198,5 @@ fn Store.commit_polygon(self, folder: Path, polygon: Polygon, cover: Cover) -> I
 }
 
 fn apply_journal(folder: Path, target: io.File) {
-  if journal.open(folder) is some(committed) { committed.apply(target) }
+  if journal.open(folder, target) is some(committed) { committed.apply(target) }
 }
