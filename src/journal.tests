@@ -59,6 +59,15 @@ test "a journal still counts if the file's header was torn" {
   expect reopen() is not none
 }
 
+test "a change isn't committed in a folder that has taken its own folder's name" {
+  draft = draft_change()
+  io.rename("m", "moved")
+  io.make_folders("m")
+  io.save("m/journal.draft", "half of another paint's draft")
+  draft.commit()
+  expect io.list_names("m") == ["journal.draft"] and io.list_names("moved") == ["journal", "pages"]
+}
+
 // Whoever may read the map has to be able to read its journal, and nobody else should.
 test "a journal has the permissions of the map's file" {
   mode = each(0o600, 0o664)
