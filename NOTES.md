@@ -37,6 +37,8 @@ SPEC.md leaves these open. Each has the answer that the program gives today.
 - Beside another map's file, or an earlier or later copy of its own, a journal stops every command
   until someone removes it. A journal from the first version only knows its file by the size and the
   number of its pages, and a file whose header is damaged is taken to be the journal's own.
+- A command keeps to the folder that it opened, even if that's moved or another takes its name. The
+  folder may be reached through a link, but the files in it may not be links.
 - A journal has the permissions of the map's file.
 - Queries never write, even after a crash.
 - Nothing repairs damage. A command that needs a damaged page fails, even one that would paint over

@@ -22,24 +22,24 @@ pub data DamagedJournal {}
 // The journal was written for another map, or for another version of this one.
 pub data ForeignJournal {}
 
-fn draft_path(folder: Path) -> Path { "{folder}/journal.draft" }
-pub fn path(folder: Path) -> Path { "{folder}/journal" }
+const draft_name = "journal.draft"
+pub const file_name = "journal"
 
-pub type Draft { folder: Path, file: io.File, unwritten: List<u8>, checksum: u32 = 0 }
+pub type Draft { file: io.File, unwritten: List<u8>, checksum: u32 = 0 }
 
 // Starts a change to the file `beside`, which has this header. The draft gets its permissions.
-pub fn Draft.start(folder: Path, beside: Path, old_header: Header) -> Draft {
+pub fn Draft.start(folder: io.Folder, beside: Str, old_header: Header) -> Draft {
   discard_draft(folder)
   var opening = List<u8>()
   opening.put_le32(u32(old_header.page_size))
   opening.put_le32(old_header.page_count)
-  file = io.create_new(draft_path(folder), replacing: beside)
-  var draft = Draft { folder, file, unwritten: opening }
+  file = folder.create_new(draft_name, replacing: beside)
+  var draft = Draft { file, unwritten: opening }
   draft.add(0, old_header.encode())
   draft
 }
 
-pub fn discard_draft(folder: Path) { io.remove(draft_path(folder), durable: false) }
+pub fn discard_draft(folder: io.Folder) { folder.remove(draft_name, durable: false) }
 
 pub fn Draft.add(edit self, number: u32, page: [u8]) {
   @unwritten.put_le32(number)
@@ -52,20 +52,19 @@ pub fn Draft.add(edit self, number: u32, page: [u8]) {
 }
 
 // Once this returns, the change survives a power cut.
-pub fn Draft.commit(take self) {
-  claim before io.rename(_, _, _) { io.File.sync returned _ }
-  claim if succeeds { io.rename(durable: true) returned _ }
+pub fn Draft.commit(take self, folder: io.Folder) {
+  claim before io.Folder.rename(_, _, _, _, _) { io.File.sync returned _ }
+  claim if succeeds { io.Folder.rename(durable: true) returned _ }
 
   @unwritten.put_le32(crc.crc32c(@checksum, @unwritten))
   @file.add(@unwritten)
   @file.sync()
   (take @file).close()
-  io.rename(draft_path(@folder), path(@folder))
+  folder.rename(draft_name, file_name)
 }
 
 // A committed change, which may or may not have reached the map's file.
 pub type Journal {
-  folder: Path,
   file: io.File,
   page_size: PageSize,
   old_page_count: u32,
@@ -74,14 +73,14 @@ pub type Journal {
 }
 
 // Checks the whole journal, and that it's for the file `target`. Returns none if there isn't one.
-pub fn open(folder: Path, target: io.File) -> Journal? {
-  file = io.open(path(folder)) catch io.Error { reason: :missing, .. } { return none }
-  journal = read_journal(folder, file)
+pub fn open(folder: io.Folder, target: io.File) -> Journal? {
+  file = folder.open(file_name) catch io.Error { reason: :missing, .. } { return none }
+  journal = read_journal(file)
   if not journal.is_for(target) { fail ForeignJournal {} }
   journal
 }
 
-fn read_journal(folder: Path, take file: io.File) -> Journal {
+fn read_journal(take file: io.File) -> Journal {
   opening = read_part(file, 0, opening_bytes)
   page_size = PageSize.of(opening.load_le32(0)) else fail DamagedJournal {}
   end = file.size() - number_bytes
@@ -99,7 +98,7 @@ fn read_journal(folder: Path, take file: io.File) -> Journal {
 
   if read_part(file, at, number_bytes).load_le32(0) != checksum { fail DamagedJournal {} }
   old_page_count = opening.load_le32(number_bytes)
-  Journal { folder, file, page_size, old_page_count, positions, old_header_at }
+  Journal { file, page_size, old_page_count, positions, old_header_at }
 }
 
 // A header stands for its whole file, since each checksum in it covers those on the pages below.
@@ -127,12 +126,12 @@ pub fn Journal.page(self, number: u32) -> List<u8>? {
 }
 
 // Copies the pages into the map's file, and removes the journal.
-pub fn Journal.apply(take self, target: io.File) {
-  claim before io.File.write_at(_, _, _) { io.sync returned _ }
-  claim before io.remove(_, _) { io.File.sync returned _ }
+pub fn Journal.apply(take self, folder: io.Folder, target: io.File) {
+  claim before io.File.write_at(_, _, _) { io.Folder.sync returned _ }
+  claim before io.Folder.remove(_, _, _) { io.File.sync returned _ }
 
   // Whoever committed it may have been killed before its name was durable.
-  io.sync(@folder)
+  folder.sync()
 
   // If an earlier try's sync failed, the blocks that it added may never be saved, even if they're
   // written again. So they're cut off, and added anew.
@@ -142,5 +141,5 @@ pub fn Journal.apply(take self, target: io.File) {
   }
 
   target.sync()
-  io.remove(path(@folder))
+  folder.remove(file_name)
 }

@@ -2,6 +2,9 @@
 //
 // Queries never write. If a journal was left behind, they read its pages in place of the file's,
 // and the next paint applies it.
+//
+// A command opens the folder once, and finds every file through that. So if the folder is moved or
+// replaced meanwhile, the command keeps to the one that it locked.
 import io
 import ./audit { Summary }
 import ./cover { Areas, Cover }
@@ -26,37 +29,47 @@ pub data OffTheMap { point: Point, side: Side }
 // A polygon that's safely on disk. If there's a `delay`, that kept it from leaving the journal.
 pub data Painted { changed_cells: Int, delay: io.Error? }
 
-fn pages_path(folder: Path) -> Path { "{folder}/pages" }
+const pages_name = "pages"
 
-// It's the folder itself that's locked. Without the slash, taking the lock could make a file.
-fn lock_path(folder: Path) -> Path { "{folder}/" }
-
-pub fn create(folder: Path, side: Side, cover: Cover, page_size: PageSize) {
+pub fn create(path: Path, side: Side, cover: Cover, page_size: PageSize) {
   // It never replaces a file, and only makes a map where it has found no journal.
-  claim never uses files except [files.read, io.make_folders, io.lock, io.save_new]
-  claim before io.save_new(_, _, _) { last io.exists(journal.path(folder)) returned false }
+  claim never uses files except [
+    files.read,
+    io.Folder.open_or_create,
+    io.Folder.lock,
+    io.Folder.save_new,
+  ]
+  claim before io.Folder.save_new(place, _, _, _, _) {
+    last io.Folder.exists(place, journal.file_name) returned false
+  }
 
-  io.make_folders(folder)
-  _lock = io.lock(lock_path(folder))
+  folder = io.Folder.open_or_create(path)
+  _lock = folder.lock()
 
-  // Another map's journal would be taken for this one's.
-  if io.exists(journal.path(folder)) { fail io.error(journal.path(folder), :exists) }
-  io.save_new(pages_path(folder), Header { page_size, side, root: :leaf(cover) }.encode())
+  // A journal that's there can't be this map's.
+  if folder.exists(journal.file_name) { fail folder.error(journal.file_name, :exists) }
+  folder.save_new(pages_name, Header { page_size, side, root: :leaf(cover) }.encode())
 }
 
-pub fn open(folder: Path) -> Store { open_locked(folder, lock(folder, shared: true)) }
+pub fn open(path: Path) -> Store {
+  expect_map(path)
+  folder = io.Folder.open_to_read(path)
+  open_locked(folder, lock(folder, shared: true))
+}
 
-fn lock(folder: Path, shared: Bool) -> io.Lock {
+fn expect_map(path: Path) {
+  if not io.exists("{path}/{pages_name}") { fail NoMap { folder: path.display() } }
+}
+
+fn lock(folder: io.Folder, shared: Bool) -> io.Lock {
   // Queries use this too.
-  claim never uses files except [files.read, io.lock]
-  claim before io.lock(path, _, _) { path == lock_path(folder) }
+  claim never uses files except [files.read, io.Folder.lock]
 
-  if not io.exists(pages_path(folder)) { fail NoMap { folder: folder.display() } }
-  io.lock(lock_path(folder), shared: shared)
+  folder.lock(shared: shared)
 }
 
-fn open_locked(folder: Path, take held: io.Lock) -> Store {
-  file = io.open(pages_path(folder))
+fn open_locked(folder: io.Folder, take held: io.Lock) -> Store {
+  file = folder.open(pages_name)
   pending = journal.open(folder, file)
   start = pending_page(pending, 0) else file.read_exact(0, header_bytes) else file.read_all()
   Store { _lock: held, file, pending, header: header.decode(start) }
@@ -124,13 +137,13 @@ fn Store.check_corner(self, point: Point) {
   if point.x > side or point.y > side { fail OffTheMap { point, side } }
 }
 
-pub fn paint(folder: Path, polygon: Polygon, cover: Cover) -> Painted {
+pub fn paint(path: Path, polygon: Polygon, cover: Cover) -> Painted {
   claim if succeeds { Draft.commit returned _ }
 
   // A commit replaces any journal, so one that was left behind has to be applied first.
-  claim before Draft.start(_, _, _) {
+  claim before Draft.start(place, _, _) {
     any journal.open(opened, _) returned found {
-      opened == folder and (found is none or Journal.apply returned _)
+      opened == place and (found is none or Journal.apply returned _)
     }
   }
 
@@ -142,13 +155,15 @@ pub fn paint(folder: Path, polygon: Polygon, cover: Cover) -> Painted {
 
   // What's committed is this polygon, and the count is the one for it.
   claim before Store.commit_polygon(_, place, drawn, given) {
-    place == folder and drawn == polygon and given == cover
+    io.Folder.open_to_edit(path) returned place and drawn == polygon and given == cover
   }
 
   claim if succeeds { Store.commit_polygon returned result.changed_cells }
 
+  expect_map(path)
+  folder = io.Folder.open_to_edit(path)
   held = lock(folder, shared: false)
-  target = io.open_to_write(pages_path(folder), create: false)
+  target = folder.open_to_write(pages_name, create: false)
   apply_journal(folder, target)
 
   map = open_locked(folder, held)
@@ -164,10 +179,10 @@ pub fn paint(folder: Path, polygon: Polygon, cover: Cover) -> Painted {
 }
 
 // Returns the number of cells that changed.
-fn Store.commit_polygon(self, folder: Path, polygon: Polygon, cover: Cover) -> Int {
+fn Store.commit_polygon(self, folder: io.Folder, polygon: Polygon, cover: Cover) -> Int {
   // The root that's committed is the map's own, with the polygon painted on it.
   claim if succeeds { Transaction.commit returned _ }
-  claim before Transaction.commit(_, committed) {
+  claim before Transaction.commit(_, _, committed) {
     painting.paint(@header.root, @header.side, polygon, cover) returned committed
   }
 
@@ -179,12 +194,12 @@ fn Store.commit_polygon(self, folder: Path, polygon: Polygon, cover: Cover) -> I
   }
 
   Header { side, root, .. } = @header
-  var change = Transaction(@header, Draft.start(folder, pages_path(folder), @header))
+  var change = Transaction(@header, Draft.start(folder, pages_name, @header))
   painted = with Pages = self, PageChanges = edit change {
     painting.paint(root, side, polygon, cover)
   }
 
-  change.commit(painted)
+  change.commit(folder, painted)
   prove every shelf: Shelf {
     if @is_read_from(shelf) {
       painted.area_of(side, cover) - root.area_of(side, cover)
@@ -197,6 +212,6 @@ fn Store.commit_polygon(self, folder: Path, polygon: Polygon, cover: Cover) -> I
   painted.areas(side).of(cover) - root.areas(side).of(cover)
 }
 
-fn apply_journal(folder: Path, target: io.File) {
-  if journal.open(folder, target) is some(committed) { committed.apply(target) }
+fn apply_journal(folder: io.Folder, target: io.File) {
+  if journal.open(folder, target) is some(committed) { committed.apply(folder, target) }
 }

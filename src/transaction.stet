@@ -2,6 +2,7 @@
 //
 // Reads still see the map as it was. That's enough, because painting never loads a page that it has
 // saved or freed.
+import io
 import ./free_list { FreeList }
 import ./header { Header, PageCount }
 import ./journal { Draft }
@@ -38,11 +39,11 @@ fn Transaction.grow(edit self) -> u32 {
   number
 }
 
-pub fn Transaction.commit(take self, take root: Tree) {
+pub fn Transaction.commit(take self, folder: io.Folder, take root: Tree) {
   claim if succeeds { Draft.commit returned _ }
 
   // The journal's last page is a header that has this root, for a map of the same side.
-  claim before Draft.commit(_) {
+  claim before Draft.commit(_, _) {
     last Header.encode(written) returned page
       and written.root == root
       and written.side == @header.side
@@ -54,5 +55,5 @@ pub fn Transaction.commit(take self, take root: Tree) {
   var draft = take @draft
   free_list = (take @free).save(@header.page_size, (number, bytes) => draft.add(number, bytes))
   draft.add(0, Header { ..@header, free_list, root }.encode())
-  draft.commit()
+  draft.commit(folder)
 }
