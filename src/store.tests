@@ -29,3 +29,23 @@ test "queries that keep overlapping don't keep a paint out" {
 
   expect took < 10s
 }
+
+type Seconds = Int where 1 <= it <= 30
+data Caller { start: Seconds, query_length: Seconds? }  // With no length, it paints.
+type Callers = List<Caller> where it.size <= 6
+
+// Queries may get in between two paints, so each paint may add one query's length.
+test "a paint waits only for the queries that are ahead of it" (callers: Callers) {
+  create("m", 8, :meadow, 256)
+  longest = callers.filter_map(caller => caller.query_length).max() else 0
+  paints = callers.count(caller => caller.query_length is none)
+  _ = tasks.map(callers, caller => {
+    start = Duration.from_seconds(caller.start)
+    match caller.query_length {
+      some(length) => keep_querying(start, Duration.from_seconds(length))
+      none => {
+        expect timed_paint(start) <= Duration.from_seconds(paints * (longest + 1))
+      }
+    }
+  })
+}
