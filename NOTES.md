@@ -40,6 +40,8 @@ SPEC.md leaves these open. Each has the answer that the program gives today.
 - A command keeps to the folder that it opened, even if that's moved or another takes its name. The
   folder may be reached through a link, but the files in it may not be links.
 - A journal has the permissions of the map's file.
+- Queries that start while a paint is waiting for the map wait for that paint, so they can't keep it
+  out. Waiting paints take their turns in no set order.
 - Queries never write, even after a crash.
 - Nothing repairs damage. A command that needs a damaged page fails, even one that would paint over
   it.

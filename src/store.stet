@@ -54,17 +54,21 @@ pub fn create(path: Path, side: Side, cover: Cover, page_size: PageSize) {
 pub fn open(path: Path) -> Store {
   expect_map(path)
   folder = io.Folder.open_to_read(path)
-  open_locked(folder, lock(folder, shared: true))
+  open_locked(folder, lock(folder, folder.open(pages_name), shared: true))
 }
 
 fn expect_map(path: Path) {
   if not io.exists("{path}/{pages_name}") { fail NoMap { folder: path.display() } }
 }
 
-fn lock(folder: io.Folder, shared: Bool) -> io.Lock {
+// The folder's lock is what guards the map, but queries that overlap could share it for ever. So
+// each command waits for it while holding a lock on `gate`, the map's file. A paint that's waiting
+// there holds back the queries that come after it.
+fn lock(folder: io.Folder, take gate: io.File, shared: Bool) -> io.Lock {
   // Queries use this too.
-  claim never uses files except [files.read, io.Folder.lock]
+  claim never uses files except [files.read, io.File.lock, io.Folder.lock]
 
+  gate.lock(shared: shared)
   folder.lock(shared: shared)
 }
 
@@ -162,7 +166,7 @@ pub fn paint(path: Path, polygon: Polygon, cover: Cover) -> Painted {
 
   expect_map(path)
   folder = io.Folder.open_to_edit(path)
-  held = lock(folder, shared: false)
+  held = lock(folder, folder.open_to_write(pages_name, create: false), shared: false)
   target = folder.open_to_write(pages_name, create: false)
   apply_journal(folder, target)
 

@@ -49,3 +49,10 @@ test "a paint waits only for the queries that are ahead of it" (callers: Callers
     }
   })
 }
+
+test "queries still run side by side" {
+  create("m", 8, :meadow, 256)
+  first = open("m")
+  second = open("m")
+  expect first.header == second.header
+}
