@@ -128,6 +128,14 @@ test "corners can come from a file or from standard input" with scenarios {
   })
 }
 
+test "a file of corners may begin with a byte-order mark, as a spreadsheet's does" with scenarios {
+  with_tool(() => {
+    _ = output("create m --side 8")
+    write_file("corners.csv", concat([[0xef, 0xbb, 0xbf], "0,0\r\n8,0\r\n8,8\r\n"]))
+    expect output("paint m scrub --from corners.csv") == "36 cells changed to scrub\n"
+  })
+}
+
 // Makes a map with a few pages in its tree, and a few that are free.
 fn make_busy_map() {
   _ = output("create m --side 64 --page-size 256")
