@@ -59,7 +59,7 @@ fn run(command: Command) {
 
 fn read_polygon(boundary: Boundary) -> Polygon {
   corners = match boundary.file {
-    some(file) => parse_points(io.reader_or_stdin(file.path()).read_all())
+    some(file) => read_points(io.reader_or_stdin(file.path()))
     none => boundary.corners
   }
 
@@ -67,12 +67,14 @@ fn read_polygon(boundary: Boundary) -> Polygon {
 }
 
 // The points have spaces or line breaks between them.
-fn parse_points(bytes: [u8]) -> List<Point> {
+fn read_points(take input: io.Reader) -> List<Point> {
   var points = List<Point>()
-  for word in bytes.words() {
-    point = Point.read(word.utf8_lossy()) else fail BadPolygon.not_a_point(points.size + 1)
-    points.push(point)
-  }
+  input.each_line(
+    line => for word in line.words() {
+      point = Point.read(word.utf8_lossy()) else fail BadPolygon.not_a_point(points.size + 1)
+      points.push(point)
+    }
+  )
 
   points
 }
