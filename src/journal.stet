@@ -54,7 +54,9 @@ pub fn Draft.add(edit self, number: u32, page: [u8]) {
 // Once this returns, the change survives a power cut.
 pub fn Draft.commit(take self, folder: io.Folder) {
   claim before io.Folder.rename(_, _, _, _, _) { io.File.sync returned _ }
-  claim if succeeds { io.Folder.rename(durable: true) returned _ }
+  claim if succeeds {
+    io.Folder.rename(from: draft_name, to: file_name, durable: true) returned _
+  }
 
   @unwritten.put_le32(crc.crc32c(@checksum, @unwritten))
   @file.add(@unwritten)

@@ -48,6 +48,15 @@ fn run(command: Command) {
   claim before store.create(_, _, _, _) { command is :create(_, _) }
   claim before store.paint(_, _, _) { command is :paint(_, _, _) }
 
+  // Each command is handed just what was on the command line.
+  claim before print_areas(_, given) { command is :area(_, corners) and given == corners }
+  claim before print_patch(_, given) { command is :patch(_, cell) and given == cell }
+  claim before paint(_, drawn, given) {
+    command is :paint(_, cover, boundary)
+      and given == cover
+      and (boundary.file is not none or drawn == boundary.corners)
+  }
+
   match command {
     :create(map, new) => store.create(map.path(), new.side, new.cover, new.page_size)
     :paint(map, cover, boundary) => paint(map.path(), read_polygon(boundary), cover)
@@ -58,6 +67,8 @@ fn run(command: Command) {
 }
 
 fn read_polygon(boundary: Boundary) -> Polygon {
+  claim if succeeds and boundary.file is none { result == boundary.corners }
+
   corners = match boundary.file {
     some(file) => read_points(io.reader_or_stdin(file.path()))
     none => boundary.corners
