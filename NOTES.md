@@ -8,6 +8,12 @@ SPEC.md leaves these open. Each has the answer that the program gives today.
   another shape takes a corner of a larger map.
 - **Which cells does a polygon paint?** Those whose centers are inside it.
 - **Do cells that only touch at a corner belong to one patch?** No. They have to share a side.
+- **Should a file of corners say where it ends?** It doesn't. One that's cut short, even within a
+  number, paints the polygon that's left, and a blank line doesn't start a second polygon. There's
+  no undo.
+- **Should a paint that fails say whether it happened?** It doesn't. It exits with 1 either way.
+- **Should there be a way to repair a map?** There's none, so damage means going back to a copy.
+- **How fast does a very long, thin patch have to be?** It can take minutes, as README.md says.
 
 ## Rules that must always hold
 1. Painting changes every cell inside the polygon, and no other.
@@ -43,5 +49,7 @@ SPEC.md leaves these open. Each has the answer that the program gives today.
 - Queries that start while a paint is waiting for the map wait for that paint, so they can't keep it
   out. Waiting paints take their turns in no set order.
 - Queries never write, even after a crash.
+- A header that's intact but out of date can't be told from an older copy of the map. `area` with no
+  corners reads nothing else, so it gives the older totals.
 - Nothing repairs damage. A command that needs a damaged page fails, even one that would paint over
   it.

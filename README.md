@@ -32,8 +32,12 @@ cells. `patch` takes a cell, which is named by its northwest corner. `area` with
 the whole map. `--help` lists the options.
 
 It exits with 2 for a mistake in what it was asked, and with 1 if a file can't be read or written or
-the map is damaged. Commands may run at the same time: a paint waits until it has the map to itself.
-To copy a map, copy its whole folder while nothing is painting.
+the map is damaged. If it can't print its answer, it exits with 101, though a paint is still saved.
+Commands may run at the same time: a paint waits until it has the map to itself.
+
+To copy a map, copy its whole folder to a new name while nothing is painting. Copying over an older
+copy can leave that one's `journal` behind, and the map is then refused until you remove it. Don't
+copy by hard links, since a paint changes the file in place.
 
 ## What's proved
 - Four sibling squares with the same cover are always merged, and a square that's quartered has more
@@ -73,7 +77,10 @@ the free list, and makes sure that each page is in just one of them.
   first version, which still have to open.
 - That a damaged page or journal gives an error and no wrong answer, and stops a paint that needs it
   before anything has changed.
-- That no page is lost or used twice, and that commands at the same time act as if they took turns.
+- That a journal is refused beside any file but its own, and that a command keeps to one map if its
+  folder is moved or replaced.
+- That no page is lost or used twice, that commands at the same time act as if they took turns, and
+  that queries can't keep a paint waiting for ever.
 - That sound requests succeed, reading the command line and a file of corners, the messages and exit
   codes, and what `check` prints.
 
@@ -82,4 +89,6 @@ A triangle with sides of about 10 million cells makes 70 million squares in a 59
 it took 3.5 s and 13 MB of memory, a rectangle's areas 0.01 s, and its patch 8 s and 55 MB.
 
 A patch that keeps winding back through more pages than are cached is slower. A corridor one cell
-wide, which crossed a map of 131,072 cells 200 times, took 94 s.
+wide, which crossed a map of 131,072 cells 200 times, took 94 s, and larger pages make that worse.
+A patch that runs along the line between two large squares takes more memory: a stream two cells
+wide, along the middle of a map of 8 million cells on a side, took 33 s and 500 MB.
