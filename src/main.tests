@@ -136,6 +136,25 @@ test "a file of corners may begin with a byte-order mark, as a spreadsheet's doe
   })
 }
 
+const wood_with_ponds = """
+  0,0 60,0 60,60 0,60 0,0
+
+  10,40 20,40 20,50 10,50 10,40
+
+  40,10 50,10 50,20 40,20 40,10
+
+  """
+
+test "a wood is painted without its two ponds" with scenarios {
+  with_tool(() => {
+    _ = output("create m --side 64")
+    expect run_command("paint m woodland --from -", input: wood_with_ponds)
+      == CommandResult { stdout: "3400 cells changed to woodland\n" }
+    expect output("patch m 0,0") == "woodland 3400\n"
+    for pond in ["10,40", "40,10"] { expect output("patch m {pond}") == "meadow 100\n" }
+  })
+}
+
 // Makes a map with a few pages in its tree, and a few that are free.
 fn make_busy_map() {
   _ = output("create m --side 64 --page-size 256")
