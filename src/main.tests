@@ -1,6 +1,6 @@
 // These tests run the real main on a simulated machine.
 import sim
-import ./model { Grid, Spot, Stroke, scattered_strokes }
+import ./model { Grid, Spot, Stroke, scattered_strokes, small_side }
 import server/scenarios {
   CommandResult, check_all_or_nothing, check_concurrent, main_host, power_loss, read_file_bytes,
   remove_file, run_command, set_disk_fault, write_file,
@@ -152,6 +152,58 @@ test "a wood is painted without its two ponds" with scenarios {
       == CommandResult { stdout: "3400 cells changed to woodland\n" }
     expect output("patch m 0,0") == "woodland 3400\n"
     for pond in ["10,40", "40,10"] { expect output("patch m {pond}") == "meadow 100\n" }
+  })
+}
+
+// The ways to write what's between two corners, and between two rings.
+table Layout | space: Str | gap: Str {
+  plain      | " "        | "\n\n"
+  column     | "\n"       | "\n\n\n"
+  padded     | " \t"      | " \n \t\n "
+  sheet      | "\r\n"     | "\r\n,\r\n"
+}
+
+data DrawnRing { corners: model.Corners, layout: Layout }
+type Drawing = List<DrawnRing> where 1 <= it.size <= 4
+
+fn DrawnRing.points(self) -> List<Point> { @corners.map(((x, y)) => Point { x, y }) }
+
+// It ends by repeating its first corner.
+fn DrawnRing.text(self) -> Text {
+  points = @points()
+  (points + [points[0]]).map(point => "{point}").join(@layout.space)
+}
+
+fn file_of(drawing: [DrawnRing]) -> Text {
+  drawing.map(ring => ring.text() + ring.layout.gap).join("")
+}
+
+fn small_cells() -> List<Point> {
+  List.filled_by(small_side * small_side, at => Point { x: at % small_side, y: at / small_side })
+}
+
+fn scrub_cells() -> List<Point> {
+  main_host().run_function(() => {
+    map = store.open("m") catch e { panic("{e}") }
+    small_cells().filter(cell => (map.patch(cell) catch e { panic("{e}") }).cover is :scrub)
+  })
+}
+
+fn changed_to(cover: Cover, cells: Int) -> Text {
+  "{cells} {if cells == 1 { "cell" } else { "cells" }} changed to {cover.name}\n"
+}
+
+test "a file paints just the cells that are inside an odd number of its rings" (
+  drawing: Drawing,
+  before_first: Layout?,
+) with scenarios {
+  rings = drawing.map(ring => ring.points())
+  expected = small_cells().filter(cell => model.is_painted(rings, cell.x, cell.y))
+  with_tool(() => {
+    _ = output("create m --side {small_side} --page-size 256")
+    write_file("rings", "{before_first?.gap else ""}{file_of(drawing)}")
+    expect output("paint m scrub --from rings") == changed_to(:scrub, expected.size)
+    expect scrub_cells() == expected
   })
 }
 
@@ -459,8 +511,7 @@ fn paint_both(stroke: Stroke, edit expected: Grid) {
   expected.paint(stroke)
   var changed = 0
   for at, cover in before { changed += Int(expected.cells[at] != cover) }
-  noun = if changed == 1 { "cell" } else { "cells" }
-  expect output(paint_command(stroke)) == "{changed} {noun} changed to {stroke.cover.name}\n"
+  expect output(paint_command(stroke)) == changed_to(stroke.cover, changed)
 }
 
 fn expect_same_as(expected: Grid) {

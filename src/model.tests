@@ -29,6 +29,10 @@ pub fn is_inside(corners: [Point], x: Int, y: Int) -> Bool {
   inside
 }
 
+pub fn is_painted(rings: [List<Point>], x: Int, y: Int) -> Bool {
+  rings.count(ring => is_inside(ring, x, y)) % 2 == 1
+}
+
 // Large enough to take several levels of the smallest pages.
 pub const side = 128
 pub type GridLine = Int where 0 <= it <= side
