@@ -8,7 +8,7 @@ import ./grid { Point, Rect, Side }
 import ./header { NotAMap }
 import ./journal { DamagedJournal, ForeignJournal }
 import ./pages { Damaged, MapFull, PageSize, Pages }
-import ./polygon { Polygon }
+import ./polygon { Polygon, Ring }
 import ./store { NoMap, OffTheMap, Store }
 
 // Keeps a map of land cover in a folder. A point is X,Y, counted in cells from the northwest.
@@ -54,7 +54,7 @@ fn run(command: Command) {
   claim before paint(_, drawn, given) {
     command is :paint(_, cover, boundary)
       and given == cover
-      and (boundary.file is not none or drawn == boundary.corners)
+      and (boundary.file is not none or (drawn is [ring] and ring == boundary.corners))
   }
 
   match command {
@@ -67,14 +67,14 @@ fn run(command: Command) {
 }
 
 fn read_polygon(boundary: Boundary) -> Polygon {
-  claim if succeeds and boundary.file is none { result == boundary.corners }
+  claim if succeeds and boundary.file is none { result is [ring] and ring == boundary.corners }
 
   corners = match boundary.file {
     some(file) => read_points(io.reader_or_stdin(file.path()))
     none => boundary.corners
   }
 
-  Polygon.of(corners) else fail BadPolygon.too_few_corners
+  [Ring.of(corners) else fail BadPolygon.too_few_corners]
 }
 
 // The points have spaces or line breaks between them.

@@ -166,7 +166,7 @@ table Layout | space: Str | gap: Str {
 data DrawnRing { corners: model.Corners, layout: Layout }
 type Drawing = List<DrawnRing> where 1 <= it.size <= 4
 
-fn DrawnRing.points(self) -> List<Point> { @corners.map(((x, y)) => Point { x, y }) }
+fn DrawnRing.points(self) -> Ring { @corners.map(((x, y)) => Point { x, y }) }
 
 // It ends by repeating its first corner.
 fn DrawnRing.text(self) -> Text {
@@ -455,7 +455,7 @@ test "a backup that still has the journal of an earlier backup isn't turned back
 }
 
 fn paint_command(stroke: Stroke) -> Text {
-  "paint m {stroke.cover.name} {stroke.polygon().map(at => "{at}").join(" ")}"
+  "paint m {stroke.cover.name} {stroke.ring().map(at => "{at}").join(" ")}"
 }
 
 // The files of one paint, and what the queries said after it.

@@ -2,16 +2,17 @@
 import random
 import ./cover { Cover }
 import ./grid { Point, Rect }
+import ./polygon { Polygon, Ring }
 
 // Few lines, so that generated corners often coincide or line up.
 pub const small_side = 16
 pub type SmallLine = Int where 0 <= it <= small_side
 pub type Corners = List<(SmallLine, SmallLine)> where it.size >= 3
 
-pub fn points(corners: [(Int, Int)]) -> List<Point> { corners.map(((x, y)) => Point { x, y }) }
+pub fn points(corners: [(Int, Int)]) -> Ring { corners.map(((x, y)) => Point { x, y }) }
 
 // Counts the edges that are strictly east of the cell's center, where the code counts the others.
-pub fn is_inside(corners: [Point], x: Int, y: Int) -> Bool {
+fn is_inside(corners: [Point], x: Int, y: Int) -> Bool {
   var inside = false
   for at, a in corners {
     b = corners[(at + 1) % corners.size]
@@ -29,7 +30,7 @@ pub fn is_inside(corners: [Point], x: Int, y: Int) -> Bool {
   inside
 }
 
-pub fn is_painted(rings: [List<Point>], x: Int, y: Int) -> Bool {
+pub fn is_painted(rings: [Ring], x: Int, y: Int) -> Bool {
   rings.count(ring => is_inside(ring, x, y)) % 2 == 1
 }
 
@@ -40,7 +41,8 @@ pub data Spot { x: GridLine, y: GridLine }
 pub type Shape = List<Spot> where it.size >= 3
 pub data Stroke { shape: Shape, cover: Cover }
 
-pub fn Stroke.polygon(self) -> List<Point> { @shape.map(spot => Point { x: spot.x, y: spot.y }) }
+pub fn Stroke.ring(self) -> Ring { @shape.map(spot => Point { x: spot.x, y: spot.y }) }
+pub fn Stroke.polygon(self) -> Polygon { [@ring()] }
 
 // Generated corners tend to be near 0, so these are spread over the whole map.
 pub fn scattered_strokes(seed: Size, count: Int) -> List<Stroke> {
@@ -66,7 +68,7 @@ pub fn Grid.paint(edit self, stroke: Stroke) {
   polygon = stroke.polygon()
   for y in 0..@width {
     for x in 0..@width {
-      if is_inside(polygon, x, y) { @cells[y * @width + x] = stroke.cover }
+      if is_painted(polygon, x, y) { @cells[y * @width + x] = stroke.cover }
     }
   }
 }

@@ -9,7 +9,7 @@ import ./cover { Cover }
 import ./grid { Point, Side, Square }
 import ./ground { Shelf, cover_at, is_whole, pages_agree_with }
 import ./pages { PageChanges }
-import ./polygon { Outline, Polygon, is_inside }
+import ./polygon { Outline, Polygon, Ring, is_inside }
 import ./tree { Link, Quad, Quarters, Tree }
 
 // Returns the map's new root, which is a leaf or a Link.
@@ -42,7 +42,7 @@ pub spec fn count_changes(
   shelf: Shelf,
   root: Tree,
   whole: Square,
-  polygon: [Point],
+  polygon: [Ring],
   cover: Cover,
 ) -> Int {
   range_list(whole.y, whole.y + whole.side)
@@ -53,7 +53,7 @@ spec fn count_changes_in_row(
   shelf: Shelf,
   root: Tree,
   whole: Square,
-  polygon: [Point],
+  polygon: [Ring],
   cover: Cover,
   y: Int,
 ) -> Int {

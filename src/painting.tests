@@ -48,15 +48,15 @@ test "large polygons do too" {
 
 test "painting everything merges the map, and frees every page" {
   var root = paint_beside_model(scattered_strokes(1, 6))
-  root = paint(root, 128, points([(0, 0), (128, 0), (100, 128), (0, 128)]), :wetland)
-  root = paint(root, 128, points([(128, 0), (128, 128), (100, 128)]), :wetland)
+  root = paint(root, 128, [points([(0, 0), (128, 0), (100, 128), (0, 128)])], :wetland)
+  root = paint(root, 128, [points([(128, 0), (128, 128), (100, 128)])], :wetland)
   expect root == :leaf(:wetland)
   expect Pages.used.is_empty()
 }
 
 test "one cell of the largest map is split off, and merged back" {
   (low, high) = (max_side - 1, max_side)
-  cell = points([(low, low), (high, low), (high, high), (low, high)])
+  cell = [points([(low, low), (high, low), (high, high), (low, high)])]
   root = paint(:leaf(:meadow), max_side, cell, :scrub)
   expect root.areas(max_side).scrub == 1 and Pages.used.size == 1
   expect paint(root, max_side, cell, :meadow) == :leaf(:meadow)

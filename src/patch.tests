@@ -10,7 +10,7 @@ with Pages, PageChanges = MemoryPages {}
 fn with_box(take root: Tree, side: Side, cover: Cover, rect: Rect) -> Tree {
   Rect { left, top, right, bottom } = rect
   corners = points([(left, top), (right, top), (right, bottom), (left, bottom)])
-  painting.paint(root, side, corners, cover)
+  painting.paint(root, side, [corners], cover)
 }
 
 test "a patch has the cells that a walk from cell to cell finds" (seed: u16, strokes: u8) {

@@ -1,18 +1,23 @@
 // Decides which squares a polygon covers, without visiting their cells.
 //
-// A cell is inside if a ray that runs west from its center crosses an odd number of edges. A center
-// that's exactly on an edge counts as east of it, so two polygons that share an edge never both
-// take a cell, and leave none out.
+// A cell is inside a ring if a ray that runs west from its center crosses an odd number of its
+// edges. A center that's exactly on an edge counts as east of it, so two rings that share an edge
+// never both take a cell, and leave none out.
 import ./grid { Line, Point, Rect, Square }
 
 // Its corners, in either direction. The last one is joined to the first.
-pub type Polygon = List<Point> where it.size >= 3
+pub type Ring = List<Point> where it.size >= 3
+
+// The ground that's inside an odd number of these rings.
+pub type Polygon = List<Ring> where it.size >= 1
 
 // The rule, one cell at a time. The rest of this file is proved to agree with it.
-pub spec fn is_inside(polygon: [Point], x: Int, y: Int) -> Bool {
-  range_list(0, polygon.size)
-        .count(at => crosses_ray(polygon[at], polygon[(at + 1) % polygon.size], x, y))
-      % 2
+pub spec fn is_inside(polygon: [Ring], x: Int, y: Int) -> Bool {
+  polygon.count(ring => is_in_ring(ring, x, y)) % 2 == 1
+}
+
+spec fn is_in_ring(ring: [Point], x: Int, y: Int) -> Bool {
+  range_list(0, ring.size).count(at => crosses_ray(ring[at], ring[(at + 1) % ring.size], x, y)) % 2
     == 1
 }
 
@@ -25,7 +30,7 @@ spec fn crosses_ray(a: Point, b: Point, x: Int, y: Int) -> Bool {
 
 // A rectangle has its own cells and no others.
 pub proof fn rectangle_has_its_cells(rect: Rect, x: Int, y: Int) {
-  claim is_inside(
+  claim is_in_ring(
     [
       Point { x: rect.left, y: rect.top },
       Point { x: rect.right, y: rect.top },
@@ -77,9 +82,24 @@ pub fn Outline.of(polygon: Polygon, square: Square) -> Outline {
     if square.rect().has(x, y) { result.has(x, y) == is_inside(polygon, x, y) }
   }
 
-  edges =
-    List.filled_by(polygon.size, at => Edge.between(polygon[at], polygon[(at + 1) % polygon.size]))
+  var edges = List<Edge>()
+  for at, ring in polygon {
+    invariant every x: Int, y: Int {
+      (edges.count(edge => edge.crosses(x, y)) % 2 == 1) == is_inside(polygon[..at], x, y)
+    }
+
+    edges.append(edges_of(ring))
+  }
+
   Outline { square, edges }.within(square)
+}
+
+fn edges_of(ring: Ring) -> List<Edge> {
+  claim every x: Int, y: Int {
+    (result.count(edge => edge.crosses(x, y)) % 2 == 1) == is_in_ring(ring, x, y)
+  }
+
+  List.filled_by(ring.size, at => Edge.between(ring[at], ring[(at + 1) % ring.size]))
 }
 
 // A single cell is never :partly covered.

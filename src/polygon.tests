@@ -14,13 +14,13 @@ fn covers(polygon: Polygon, side: Int, x: Int, y: Int) -> Bool {
   outline.coverage() is :inside
 }
 
-fn picture(corners: [(Int, Int)]) -> Text {
+fn picture(corners: [(Int, Int)]) -> Text { picture_of([points(corners)]) }
+
+fn picture_of(polygon: Polygon) -> Text {
   List
     .filled_by(
       4,
-      y => List
-        .filled_by(4, x => if covers(points(corners), 4, x, y) { "#" } else { "." })
-        .join(""),
+      y => List.filled_by(4, x => if covers(polygon, 4, x, y) { "#" } else { "." }).join(""),
     )
     .join(" ")
 }
@@ -39,23 +39,35 @@ test "rectangles, crossings, holes and polygons with no area" {
   expect picture([(1, 1), (1, 1), (1, 1)]) == ".... .... .... ...."
 }
 
-test "every cell agrees with the model" (corners: Corners) {
-  polygon = points(corners.map(((x, y)) => (Int(x), Int(y))))
+fn box(low: Int, high: Int) -> Ring { points([(low, low), (high, low), (high, high), (low, high)]) }
+
+test "rings that are nested, apart, overlapping or the same" {
+  expect picture_of([box(0, 4), box(1, 3)]) == "#### #..# #..# ####"
+  expect picture_of([box(1, 3).reversed(), box(0, 4)]) == "#### #..# #..# ####"
+  expect picture_of([box(0, 4), box(1, 4), box(2, 3)]) == "#### #... #.#. #..."
+  expect picture_of([box(0, 1), box(2, 4)]) == "#... .... ..## ..##"
+  expect picture_of([box(0, 3), box(2, 4)]) == "###. ###. ##.# ..##"
+  expect picture_of([box(0, 3), box(0, 3)]) == ".... .... .... ...."
+}
+
+test "every cell agrees with the model" (first: Corners, others: List<Corners>) {
+  polygon: Polygon =
+    ([first] + others).map(corners => points(corners.map(((x, y)) => (Int(x), Int(y)))))
   for y in 0..small_side {
     for x in 0..small_side {
-      expect covers(polygon, small_side, x, y) == model.is_inside(polygon, x, y)
+      expect covers(polygon, small_side, x, y) == model.is_painted(polygon, x, y)
     }
   }
 }
 
 test "cells on the largest map agree with the model" (polygon: Polygon, spot: Point) {
-  for near in polygon + [spot] {
+  for near in polygon.flatten() + [spot] {
     (x, y) = (min(near.x, max_side - 1), min(near.y, max_side - 1))
-    expect covers(polygon, max_side, x, y) == model.is_inside(polygon, x, y)
+    expect covers(polygon, max_side, x, y) == model.is_painted(polygon, x, y)
   }
 }
 
 test "a square that no edge passes through is settled at once" {
   zigzag = points([(0, 0), (16, 0), (16, 16), (0, 16), (3, 7), (1, 6), (2, 5)])
-  expect Outline.of(zigzag, Square { x: 8, y: 0, side: 8 }).coverage() == :inside
+  expect Outline.of([zigzag], Square { x: 8, y: 0, side: 8 }).coverage() == :inside
 }

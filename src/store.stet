@@ -131,8 +131,10 @@ pub fn Store.audit(self) -> Summary {
   with Pages = self { audit.run(@header) }
 }
 
-spec fn is_on_map(polygon: [Point], side: Int) -> Bool {
-  every corner in polygon { corner.x <= side and corner.y <= side }
+spec fn is_on_map(polygon: Polygon, side: Int) -> Bool {
+  every ring in polygon {
+    every corner in ring { corner.x <= side and corner.y <= side }
+  }
 }
 
 // A corner may be on the map's far edges, where a cell can't.
@@ -171,7 +173,10 @@ pub fn paint(path: Path, polygon: Polygon, cover: Cover) -> Painted {
   apply_journal(folder, target)
 
   map = open_locked(folder, held)
-  for corner in polygon { map.check_corner(corner) }
+  for ring in polygon {
+    for corner in ring { map.check_corner(corner) }
+  }
+
   changed_cells = map.commit_polygon(folder, polygon, cover) catch e {
     // This only gives the room back sooner, since the next paint discards the draft too.
     journal.discard_draft(folder) catch _ {}

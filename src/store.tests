@@ -18,7 +18,7 @@ fn keep_querying(start: Duration, length: Duration) {
 fn timed_paint(start: Duration) -> Duration {
   _ = tasks.sleep(start)
   began = Clock.monotonic()
-  _ = paint("m", points([(0, 0), (8, 0), (8, 8)]), :scrub)
+  _ = paint("m", [points([(0, 0), (8, 0), (8, 8)])], :scrub)
   Clock.monotonic() - began
 }
 

@@ -45,7 +45,7 @@ pub proof fn area_grows_by_changes(
   before: Tree,
   after: Tree,
   whole: Square,
-  polygon: [Point],
+  polygon: [Ring],
   cover: Cover,
 ) {
   require is_whole(shelf, before, whole.side), is_whole(shelf, after, whole.side)
