@@ -9,14 +9,13 @@ SPEC.md leaves these open. Each has the answer that the program gives today.
 - **Which cells does a polygon paint?** Those whose centers are inside it.
 - **Do cells that only touch at a corner belong to one patch?** No. They have to share a side.
 - **Should a file of corners say where it ends?** It doesn't. One that's cut short, even within a
-  number, paints the polygon that's left, and a blank line doesn't start a second polygon. There's
-  no undo.
+  number, paints the polygon that's left. There's no undo.
 - **Should a paint that fails say whether it happened?** It doesn't. It exits with 1 either way.
 - **Should there be a way to repair a map?** There's none, so damage means going back to a copy.
 - **How fast does a very long, thin patch have to be?** It can take minutes, as README.md says.
 
 ## Rules that must always hold
-1. Painting changes every cell inside the polygon, and no other.
+1. A paint changes just the cells that are inside an odd number of its rings.
 2. Four sibling squares with the same cover are always merged.
 3. Areas are exact cell counts, and add up to the rectangle that was asked for, or the whole map.
 4. A patch is all the cells that can be reached from the spot without leaving its cover.
@@ -29,8 +28,9 @@ SPEC.md leaves these open. Each has the answer that the program gives today.
 ## Other rules
 - A cell whose center is exactly on an edge belongs to the polygon to the east of that edge, so two
   polygons that share an edge leave no gap and don't overlap.
-- A polygon may cross itself. Ground that it encloses an even number of times is outside it, which
-  is also the way to leave a hole.
+- A ring may cross itself. Ground that it encloses an even number of times is outside it.
+- A blank line may have any of Unicode's white space, also around its comma. `,,` isn't blank.
+- `corner N must be X,Y` counts the corners from the start of the input, through all its rings.
 - A polygon or a rectangle with a corner off the map is refused, and not clipped.
 - `create` never replaces a map, and refuses a folder that still has a journal.
 - The file doesn't shrink. Freed pages stay in it until a later paint needs them.

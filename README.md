@@ -31,6 +31,20 @@ and rectangles are on the lines between cells, from 0 to the side, so `0,0` and 
 cells. `patch` takes a cell, which is named by its northwest corner. `area` with no corners totals
 the whole map. `--help` lists the options.
 
+`--from` reads one or more rings from a file, or from standard input, with blank lines between them.
+A line with just a comma, like a spreadsheet's empty row, is blank too. A cell is painted if its
+center is inside an odd number of the rings. So rings that lie apart are all painted, and a ring
+within another leaves a hole, like the pond in this wood:
+
+    $ cat wood
+    600,600 660,600 660,660 600,660 600,600
+
+    610,640 620,640 620,650 610,650 610,640
+    $ ./landcover paint preserve woodland --from wood
+    3500 cells changed to woodland
+
+The rings' order, their direction and where each starts make no difference.
+
 It exits with 2 for a mistake in what it was asked, and with 1 if a file can't be read or written or
 the map is damaged. If it can't print its answer, it exits with 101, though a paint is still saved.
 Commands may run at the same time: a paint waits until it has the map to itself.

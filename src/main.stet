@@ -3,6 +3,7 @@
 import cli
 import io
 import system
+import unicode
 import ./cover { Areas, Cover }
 import ./grid { Point, Rect, Side }
 import ./header { NotAMap }
@@ -27,7 +28,7 @@ data NewMap {
 
 data Boundary {
   corners: List<Point>,   // the polygon's corners, in order
-  file: cli.FileOrDash?,  // read the corners from this file
+  file: cli.FileOrDash?,  // read rings, with blank lines between, from this file
 } where corners.is_empty() or file is none, "give the corners or --from, and not both"
 
 type Corners = List<Point> where it.size == 0 or it.size == 2, "must be two corners, or none"
@@ -69,26 +70,39 @@ fn run(command: Command) {
 fn read_polygon(boundary: Boundary) -> Polygon {
   claim if succeeds and boundary.file is none { result is [ring] and ring == boundary.corners }
 
-  corners = match boundary.file {
-    some(file) => read_points(io.reader_or_stdin(file.path()))
-    none => boundary.corners
+  rings: List<Ring> = match boundary.file {
+    some(file) => read_rings(io.reader_or_stdin(file.path())).map(corners => ring_of(corners))
+    none => [ring_of(boundary.corners)]
   }
 
-  [Ring.of(corners) else fail BadPolygon.too_few_corners]
+  Polygon.of(rings) else fail BadPolygon.too_few_corners
 }
 
-// The points have spaces or line breaks between them.
-fn read_points(take input: io.Reader) -> List<Point> {
-  var points = List<Point>()
-  input.each_line(
-    line => for word in line.words() {
-      point = Point.read(word.utf8_lossy()) else fail BadPolygon.not_a_point(points.size + 1)
-      points.push(point)
+fn ring_of(corners: List<Point>) -> Ring { Ring.of(corners) else fail BadPolygon.too_few_corners }
+
+// The corners have spaces or line breaks between them, and the rings have blank lines.
+fn read_rings(take input: io.Reader) -> List<List<Point>> {
+  var rings = List<List<Point>>(), starts_ring = true, position = 0
+  input.each_line(line => {
+    if is_blank(line) {
+      starts_ring = true
+      return
     }
-  )
 
-  points
+    if starts_ring { rings.push([]) }
+    starts_ring = false
+    edit ring = rings[rings.size - 1]
+    for word in line.words() {
+      position += 1
+      ring.push(Point.read(word.utf8_lossy()) else fail BadPolygon.not_a_point(position))
+    }
+  })
+
+  rings
 }
+
+// A spreadsheet saves an empty row as a comma.
+fn is_blank(line: [u8]) -> Bool { line.utf8() is some(text) and unicode.trim(text) is "" | "," }
 
 fn paint(folder: Path, polygon: Polygon, cover: Cover) {
   // It only reports a polygon that has been committed, and prints that paint's own count.

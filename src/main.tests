@@ -155,12 +155,33 @@ test "a wood is painted without its two ponds" with scenarios {
   })
 }
 
+test "a mistake in any ring paints none of them" with scenarios {
+  square = "0,0 4,0 4,4 0,4 0,0"
+  with_tool(() => {
+    _ = output("create m --side 8")
+    empty = pages_file()
+    for (input, message) in [
+      ("{square}\n\n5,5 9,5 5,8 5,5", "9,5 is off the map, which is 8 cells on a side"),
+      ("5,5 5,9 8,5 5,5\n\n{square}", "5,9 is off the map, which is 8 cells on a side"),
+      ("{square}\n\n5,5 8;5 5,8 5,5", "corner 7 must be X,Y, on the map"),
+      ("{square}\n,,\n{square}", "corner 6 must be X,Y, on the map"),
+      ("{square} , {square}", "corner 6 must be X,Y, on the map"),
+      ("{square}\n\n5,5 5,5", "a polygon needs at least three corners"),
+      ("\n \r\n,\n", "a polygon needs at least three corners"),
+    ] {
+      expect run_command("paint m scrub --from -", input: input) == failure(2, message)
+      expect pages_file() == empty
+    }
+  })
+}
+
 // The ways to write what's between two corners, and between two rings.
 table Layout | space: Str | gap: Str {
   plain      | " "        | "\n\n"
   column     | "\n"       | "\n\n\n"
   padded     | " \t"      | " \n \t\n "
   sheet      | "\r\n"     | "\r\n,\r\n"
+  pasted     | "  "       | "\n\u{a0}\n , \n"
 }
 
 data DrawnRing { corners: model.Corners, layout: Layout }
