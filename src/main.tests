@@ -228,6 +228,18 @@ test "a file paints just the cells that are inside an odd number of its rings" (
   })
 }
 
+fn not_closed(ring: Int) -> CommandResult {
+  failure(2, "ring {ring} isn't closed: it must end with its first corner")
+}
+
+test "a file that's cut short is refused" with scenarios {
+  with_tool(() => {
+    _ = output("create m --side 64")
+    expect run_command("paint m scrub --from -", input: "0,0 40,0 40,4") == not_closed(1)
+    expect output("area m") == totals(4096, 0, 0, 0)
+  })
+}
+
 // Makes a map with a few pages in its tree, and a few that are free.
 fn make_busy_map() {
   _ = output("create m --side 64 --page-size 256")
