@@ -58,6 +58,13 @@ fn run(command: Command) {
       and (boundary.file is not none or (drawn is [ring] and ring == boundary.corners))
   }
 
+  // No ring from a file is painted unless it ends where it began.
+  claim before paint(_, drawn, _) {
+    if command is :paint(_, _, boundary) and boundary.file is not none {
+      every ring in drawn { ring.last() == ring.first() }
+    }
+  }
+
   match command {
     :create(map, new) => store.create(map.path(), new.side, new.cover, new.page_size)
     :paint(map, cover, boundary) => paint(map.path(), read_polygon(boundary), cover)

@@ -240,6 +240,40 @@ test "a file that's cut short is refused" with scenarios {
   })
 }
 
+type Neighbors = List<DrawnRing> where it.size <= 2
+
+test "a ring that's cut at any byte changes nothing, unless it has come back to its first corner" (
+  earlier: Neighbors,
+  ring: DrawnRing,
+  later: Neighbors,
+) with scenarios {
+  whole = ring.text()
+  rest = if later.is_empty() { "" } else { ring.layout.gap + file_of(later) }
+  with_tool(() => {
+    _ = output("create m --side {small_side} --page-size 256")
+    empty = pages_file()
+    for size in 1..=whole.size {
+      part = whole[..size]
+      result = run_command("paint m scrub --from -", input: "{file_of(earlier)}{part}{rest}")
+      words = part.words().list()
+      last = words[words.size - 1]
+      is_back = words.size > 1 and last == words[0]
+      if is_back and words.size > 3 {
+        expect result.exit_code == 0
+        write_file("m/pages", empty)
+        continue
+      }
+
+      expect result.exit_code == 2 and files_in("m") == [empty, none, none]
+      if is_back {
+        expect result == failure(2, "a polygon needs at least three corners")
+      } else if Point.read(last) is not none {
+        expect result == not_closed(earlier.size + 1)
+      }
+    }
+  })
+}
+
 // Makes a map with a few pages in its tree, and a few that are free.
 fn make_busy_map() {
   _ = output("create m --side 64 --page-size 256")
