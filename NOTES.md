@@ -8,8 +8,6 @@ SPEC.md leaves these open. Each has the answer that the program gives today.
   another shape takes a corner of a larger map.
 - **Which cells does a polygon paint?** Those whose centers are inside it.
 - **Do cells that only touch at a corner belong to one patch?** No. They have to share a side.
-- **Should a file of corners say where it ends?** It doesn't. One that's cut short, even within a
-  number, paints the polygon that's left. There's no undo.
 - **Should a paint that fails say whether it happened?** It doesn't. It exits with 1 either way.
 - **Should there be a way to repair a map?** There's none, so damage means going back to a copy.
 - **How fast does a very long, thin patch have to be?** It can take minutes, as README.md says.
@@ -24,11 +22,13 @@ SPEC.md leaves these open. Each has the answer that the program gives today.
 6. No page is lost or used twice: each is in the tree or free, and free pages are used again.
 7. A damaged page is reported, and never turned into a wrong answer.
 8. A journal only counts for the file that it was written for.
+9. Input with a ring that isn't closed changes nothing.
 
 ## Other rules
 - A cell whose center is exactly on an edge belongs to the polygon to the east of that edge, so two
   polygons that share an edge leave no gap and don't overlap.
 - A ring may cross itself. Ground that it encloses an even number of times is outside it.
+- A ring of just one corner doesn't repeat it, so it's refused as not closed.
 - A blank line may have any of Unicode's white space, also around its comma. `,,` isn't blank.
 - `corner N must be X,Y` counts the corners from the start of the input, through all its rings.
 - A polygon or a rectangle with a corner off the map is refused, and not clipped.

@@ -10,7 +10,7 @@ follow the length of its boundaries, and not its area. A map can be up to 2^30 c
     $ ./landcover create preserve --side 1024
     $ ./landcover paint preserve scrub 0,0 512,512 0,512
     130816 cells changed to scrub
-    $ echo 0,300 1024,300 1024,310 0,310 | ./landcover paint preserve wetland --from -
+    $ echo 0,300 1024,300 1024,310 0,310 0,300 | ./landcover paint preserve wetland --from -
     10240 cells changed to wetland
     $ ./landcover area preserve 0,290 10,310
     meadow 0
@@ -44,6 +44,11 @@ within another leaves a hole, like the pond in this wood:
     3500 cells changed to woodland
 
 The rings' order, their direction and where each starts make no difference.
+
+Each of those rings has to end by repeating its first corner, or nothing is painted. That catches a
+file that's cut short, with one limit: if it's cut just where a ring has come back to its first
+corner, it can't be told from a whole file, and what's left is painted. Corners on the command line
+are one ring, which needn't be closed.
 
 It exits with 2 for a mistake in what it was asked, and with 1 if a file can't be read or written or
 the map is damaged. If it can't print its answer, it exits with 101, though a paint is still saved.

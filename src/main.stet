@@ -28,7 +28,7 @@ data NewMap {
 
 data Boundary {
   corners: List<Point>,   // the polygon's corners, in order
-  file: cli.FileOrDash?,  // read rings, with blank lines between, from this file
+  file: cli.FileOrDash?,  // read closed rings, with blank lines between, from this file
 } where corners.is_empty() or file is none, "give the corners or --from, and not both"
 
 type Corners = List<Point> where it.size == 0 or it.size == 2, "must be two corners, or none"
@@ -37,7 +37,7 @@ Command is cli.Cli
 NewMap is cli.Cli { cover as "--cover" }
 Boundary is cli.Cli { corners as "CORNER", file as "--from FILE" }
 
-type BadPolygon = not_a_point(position: Int) | too_few_corners
+type BadPolygon = not_a_point(position: Int) | not_closed(ring: Int) | too_few_corners
 
 // Queries never write. The commands create and paint are the only ways to change a file.
 claim never uses files except [files.read, store.lock, store.create, store.paint]
@@ -77,15 +77,21 @@ fn run(command: Command) {
 fn read_polygon(boundary: Boundary) -> Polygon {
   claim if succeeds and boundary.file is none { result is [ring] and ring == boundary.corners }
 
-  rings: List<Ring> = match boundary.file {
-    some(file) => read_rings(io.reader_or_stdin(file.path())).map(corners => ring_of(corners))
-    none => [ring_of(boundary.corners)]
+  file = boundary.file else return [Ring.of(boundary.corners) else fail BadPolygon.too_few_corners]
+  var rings = List<Ring>()
+  for corners in take read_rings(io.reader_or_stdin(file.path())) {
+    rings.push(closed_ring(corners, rings.size + 1))
   }
 
   Polygon.of(rings) else fail BadPolygon.too_few_corners
 }
 
-fn ring_of(corners: List<Point>) -> Ring { Ring.of(corners) else fail BadPolygon.too_few_corners }
+// Coming back to its first corner is all that tells a whole ring from one that was cut short.
+fn closed_ring(take corners: List<Point>, number: Int) -> Ring {
+  if corners.size < 2 or corners.last() != corners.first() { fail BadPolygon.not_closed(number) }
+  if corners.size - 1 < 3 { fail BadPolygon.too_few_corners }
+  corners
+}
 
 // The corners have spaces or line breaks between them, and the rings have blank lines.
 fn read_rings(take input: io.Reader) -> List<List<Point>> {
@@ -195,6 +201,8 @@ fn main() -> u8 {
     return match failure {
       OffTheMap(e) => report(2, "{e.point} is off the map, which is {e.side} cells on a side")
       BadPolygon(:not_a_point(position)) => report(2, "corner {position} must be X,Y, on the map")
+      BadPolygon(:not_closed(ring)) =>
+        report(2, "ring {ring} isn't closed: it must end with its first corner")
       BadPolygon(:too_few_corners) => report(2, "a polygon needs at least three corners")
       io.Error(e) => report(1, "{e}")
       NoMap(e) => report(1, "there's no map in {e.folder}")

@@ -115,11 +115,12 @@ test "a painted polygon is there for the next command" with scenarios {
 test "corners can come from a file or from standard input" with scenarios {
   with_tool(() => {
     _ = output("create m --side 8")
-    write_file("corners", "0,0\r\n8,0  8,8\n\n")
+    write_file("corners", "0,0\r\n8,0  8,8 0,0\n\n")
     expect output("paint m scrub --from corners") == "36 cells changed to scrub\n"
 
     command = "paint m wetland --from -"
-    expect run_command(command, input: "0,0 2,0 2,2 0,2").stdout == "4 cells changed to wetland\n"
+    expect run_command(command, input: "0,0 2,0 2,2 0,2 0,0").stdout
+      == "4 cells changed to wetland\n"
     expect run_command(command, input: "0,0 2;0 2,2")
       == failure(2, "corner 2 must be X,Y, on the map")
     expect run_command(command) == failure(2, "a polygon needs at least three corners")
@@ -131,7 +132,7 @@ test "corners can come from a file or from standard input" with scenarios {
 test "a file of corners may begin with a byte-order mark, as a spreadsheet's does" with scenarios {
   with_tool(() => {
     _ = output("create m --side 8")
-    write_file("corners.csv", concat([[0xef, 0xbb, 0xbf], "0,0\r\n8,0\r\n8,8\r\n"]))
+    write_file("corners.csv", concat([[0xef, 0xbb, 0xbf], "0,0\r\n8,0\r\n8,8\r\n0,0\r\n"]))
     expect output("paint m scrub --from corners.csv") == "36 cells changed to scrub\n"
   })
 }
@@ -237,6 +238,39 @@ test "a file that's cut short is refused" with scenarios {
     _ = output("create m --side 64")
     expect run_command("paint m scrub --from -", input: "0,0 40,0 40,4") == not_closed(1)
     expect output("area m") == totals(4096, 0, 0, 0)
+  })
+}
+
+test "files of rings are painted or refused in turn, and corners as arguments needn't be closed"
+    with scenarios {
+  command = "paint m scrub --from -"
+  with_tool(() => {
+    _ = output("create m --side 64")
+    expect run_command("paint m woodland --from -", input: wood_with_ponds).exit_code == 0
+    expect run_command(command, input: "0,0 8,0 8,8 0,8 0,0\n\n\n20,20 30,20 30,30\n")
+      == not_closed(2)
+    expect run_command(command, input: "0,0 8,0 8,8 0,8 0,0\n\n1,1 5,5 1,1\n")
+      == failure(2, "a polygon needs at least three corners")
+
+    rows = "\n0,0\n0,0\n4,0\n4,4\n0,4\n0,0\n,\n2,2\n2,6\n6,6\n6,2\n2,2\n \n\n"
+      + "60,60\n64,60\n64,64\n60,60"
+    write_file("sheet.csv", "\u{feff}{rows.replace("\n", "\r\n")}")
+    expect output("paint m wetland --from sheet.csv") == "34 cells changed to wetland\n"
+    expect output("paint m scrub 8,38 22,38 22,42 8,42") == "56 cells changed to scrub\n"
+    expect output("area m") == totals(666, 3340, 34, 56)
+  })
+}
+
+test "a ring may pass through its first corner, but has to end there" with scenarios {
+  command = "paint m scrub --from -"
+  bow_tie = "4,4 0,4 0,0 4,0 4,4 8,4 8,8 4,8"
+  with_tool(() => {
+    _ = output("create m --side 8")
+    for input in [bow_tie, "4,4", "4,4 0,4\n\n0,0 4,4"] {
+      expect run_command(command, input: input) == not_closed(1)
+    }
+
+    expect run_command(command, input: "{bow_tie} 4,4").stdout == changed_to(:scrub, 32)
   })
 }
 

@@ -18,8 +18,8 @@ def numbers(*arguments):
     return {name: int(count) for name, count in map(str.split, run(*arguments).splitlines())}
 
 
-def paint(cover, corners):
-    text = " ".join(f"{x},{y}" for x, y in corners)
+def paint(cover, *rings):
+    text = "\n\n".join(" ".join(f"{x},{y}" for x, y in ring + ring[:1]) for ring in rings)
     return int(run("paint", "m", cover, "--from", "-", given=text).split()[0])
 
 
@@ -55,3 +55,11 @@ pages = numbers("check", "m")["tree-pages"]
 assert pages > 1000, pages
 paint("meadow", [(0, 0), (SIDE, 0), (SIDE, SIDE), (0, SIDE)])
 expect(numbers("check", "m"), {"side": SIDE, "squares": 1, "tree-pages": 0, "free-pages": pages})
+
+# A wood with 90,000 ponds, each of 2 cells by 3.
+spots = [(7 * x + 1, 7 * y + 1) for x in range(300) for y in range(300)]
+ponds = [[(x, y), (x + 2, y), (x + 2, y + 3), (x, y + 3)] for x, y in spots]
+wood = SIDE * SIDE - 6 * len(ponds)
+expect(paint("woodland", *ponds, [(0, 0), (SIDE, 0), (SIDE, SIDE), (0, SIDE)]), wood)
+expect(numbers("patch", "m", "0,0"), {"woodland": wood})
+expect(numbers("patch", "m", "8,8"), {"meadow": 6})
