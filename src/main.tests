@@ -357,6 +357,53 @@ test "whatever stops a paint, the next one keeps its polygon if that was committ
   })
 }
 
+const advice = "the polygon may have been saved, so run the same paint again"
+
+test "a paint says that it may have been saved if the commit's last sync fails" with scenarios {
+  with_tool(() => {
+    make_busy_map()
+    set_disk_fault(:error_after(2))
+    painted = run_command(Edit.grow.arguments)
+    set_disk_fault(:ok)
+    expect checked_areas() == after_grow
+    expect painted.exit_code == 1
+      and painted.stdout == ""
+      and painted.stderr.ends_with("; {advice}\n")
+
+    expect output(Edit.grow.arguments) == changed_to(:scrub, 0)
+    power_loss()
+    expect checked_areas() == after_grow
+  })
+}
+
+test "so does one whose journal doesn't read back after the commit" with scenarios {
+  with_tool(() => {
+    make_busy_map()
+    before = pages_file()
+    var operation = 0
+    loop {
+      operation += 1
+      write_file("m/pages", before)
+      (painted, has_damaged) = sim.pause_at_file_operation(
+        operation,
+        1m,
+        () => run_command(Edit.grow.arguments),
+        _ => {
+          journal = read_file_bytes("m/journal") else return false
+          write_file("m/journal", journal[..journal.size - 1])
+          true
+        },
+      )
+
+      if has_damaged else panic("the paint commits before it ends") {
+        expect painted
+          == failure(1, "the map is damaged: its journal has the wrong checksum; {advice}")
+        break
+      }
+    }
+  })
+}
+
 // How far a paint got with copying its journal into place.
 type Progress = not_begun | halfway | not_synced
 
