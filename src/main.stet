@@ -45,6 +45,14 @@ claim never uses files except [files.read, store.lock, store.create, store.paint
 // No page of the tree or the free list is read without being compared with a checksum.
 claim never uses Pages except [pages.read_checked]
 
+// Renaming the journal is the commit. Once that has been tried, any failure has to say so.
+claim before report(exit_code, message) {
+  if io.Folder.rename called {
+    exit_code == 1
+      and message.ends_with("the polygon may have been saved, so run the same paint again")
+  }
+}
+
 fn run(command: Command) {
   claim before store.create(_, _, _, _) { command is :create(_, _) }
   claim before store.paint(_, _, _) { command is :paint(_, _, _) }

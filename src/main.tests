@@ -376,7 +376,20 @@ test "a paint says that it may have been saved if the commit's last sync fails" 
   })
 }
 
-test "so does one whose journal doesn't read back after the commit" with scenarios {
+test "a failure before the commit keeps its message" with scenarios {
+  with_tool(() => {
+    make_busy_map()
+    before = files_in("m")
+    set_disk_fault(:error)
+    painted = run_command(Edit.grow.arguments)
+    set_disk_fault(:ok)
+    expect painted == failure(1, "\"m/journal.draft\": the system reported an error")
+    expect files_in("m") == before
+  })
+}
+
+test "a paint may have been saved if its journal doesn't read back after the commit"
+    with scenarios {
   with_tool(() => {
     make_busy_map()
     before = pages_file()
@@ -440,6 +453,29 @@ test "whatever fails as a journal is recovered, its polygon stays" with scenario
 
     _ = output(Edit.touch.arguments)
     expect checked_areas() == after_grow_and_touch
+  })
+}
+
+test "whatever the disk fails at, a paint has painted nothing unless it says so" with scenarios {
+  has_journal = each(false, true)
+  with_tool(() => {
+    if has_journal { leave_journal(:halfway) } else { make_busy_map() }
+    (before, after) =
+      (checked_areas(), if has_journal { after_grow_and_touch } else { after_touch })
+    painted = simulate(only: [:error], () => run_command(Edit.touch.arguments))
+    allowed: List<Text> = match (painted.exit_code, painted.stderr.ends_with("; {advice}\n")) {
+      (0, false) => [after]
+      (1, false) => [before]
+      (1, true) => [before, after]
+      else => []
+    }
+
+    expect allowed.has(checked_areas())
+    power_loss()
+    expect allowed.has(checked_areas())
+
+    _ = output(Edit.touch.arguments)
+    expect checked_areas() == after
   })
 }
 
