@@ -8,7 +8,6 @@ SPEC.md leaves these open. Each has the answer that the program gives today.
   another shape takes a corner of a larger map.
 - **Which cells does a polygon paint?** Those whose centers are inside it.
 - **Do cells that only touch at a corner belong to one patch?** No. They have to share a side.
-- **Should a paint that fails say whether it happened?** It doesn't. It exits with 1 either way.
 - **Should there be a way to repair a map?** There's none, so damage means going back to a copy.
 - **How fast does a very long, thin patch have to be?** It can take minutes, as README.md says.
 
@@ -23,6 +22,7 @@ SPEC.md leaves these open. Each has the answer that the program gives today.
 7. A damaged page is reported, and never turned into a wrong answer.
 8. A journal only counts for the file that it was written for.
 9. Input with a ring that isn't closed changes nothing.
+10. A paint that exits with 1 or 2, and doesn't say that it may have been saved, has painted nothing.
 
 ## Other rules
 - A cell whose center is exactly on an edge belongs to the polygon to the east of that edge, so two
@@ -38,8 +38,12 @@ SPEC.md leaves these open. Each has the answer that the program gives today.
 - If a polygon reaches the journal but the disk is too full to copy it into place, it counts as
   painted: the command warns and exits with 0, and queries see it. The next paint finishes the copy
   first, and fails if it can't.
-- A paint that fails or is killed may still have happened, whole. Until the next paint, a power cut
-  may then undo it, whole, even if a query has seen it. Running it again is harmless.
+- Any failure of the commit says that the polygon may have been saved, even if it wasn't. So does a
+  journal that doesn't read back just after its commit.
+- A paint that says so, or is killed, may have happened, whole. Until the next paint, a power cut may
+  then undo it, whole, even if a query has seen it. Running it again is harmless.
+- A paint that's refused or fails may first have finished copying an earlier paint's journal into
+  place, which changes no answer.
 - Beside another map's file, or an earlier or later copy of its own, a journal stops every command
   until someone removes it. A journal from the first version only knows its file by the size and the
   number of its pages, and a file whose header is damaged is taken to be the journal's own.

@@ -54,6 +54,10 @@ It exits with 2 for a mistake in what it was asked, and with 1 if a file can't b
 the map is damaged. If it can't print its answer, it exits with 101, though a paint is still saved.
 Commands may run at the same time: a paint waits until it has the map to itself.
 
+If the disk fails just as a paint is committed, it exits with 1, and its message ends with `the
+polygon may have been saved, so run the same paint again`. The second run only counts the cells that
+were left to change, which may be none. Any other paint that exits with 1 or 2 has painted nothing.
+
 To copy a map, copy its whole folder to a new name while nothing is painting. Copying over an older
 copy can leave that one's `journal` behind, and the map is then refused until you remove it. Don't
 copy by hard links, since a paint changes the file in place.
@@ -74,6 +78,8 @@ copy by hard links, since a paint changes the file in place.
   on the map is refused as being off it.
 - A paint only succeeds after its journal has been committed by a durable rename. It doesn't start
   that journal until it has found no earlier one, or has applied the one that it found.
+- Once a paint has tried that rename, any failure that it reports has the exit code 1 and says that
+  the polygon may have been saved. No earlier failure is taken for one of those.
 - `area`, `patch` and `check` never change a file, whatever was left in the folder.
 - `create` never replaces a file, and makes no map where it finds a journal.
 

@@ -19,8 +19,21 @@ const buffer_bytes = 1 << 18
 
 pub data DamagedJournal {}
 
+pub DamagedJournal is Shown {
+  fn text(self) -> Text { "the map is damaged: its journal has the wrong checksum" }
+}
+
 // The journal was written for another map, or for another version of this one.
 pub data ForeignJournal {}
+
+pub ForeignJournal is Shown {
+  fn text(self) -> Text {
+    "the journal is for another copy of the map: to keep the file pages, remove the journal"
+  }
+}
+
+// Something failed once the commit had been tried, so the change may count.
+pub data MaybeSaved { cause: Text }
 
 const draft_name = "journal.draft"
 pub const file_name = "journal"
@@ -62,7 +75,9 @@ pub fn Draft.commit(take self, folder: io.Folder) {
   @file.add(@unwritten)
   @file.sync()
   (take @file).close()
-  folder.rename(draft_name, file_name)
+
+  // A rename that fails may still have happened, as it has if only the sync after it fails.
+  folder.rename(draft_name, file_name) catch e { fail MaybeSaved { cause: "{e}" } }
 }
 
 // A committed change, which may or may not have reached the map's file.

@@ -7,7 +7,7 @@ import unicode
 import ./cover { Areas, Cover }
 import ./grid { Point, Rect, Side }
 import ./header { NotAMap }
-import ./journal { DamagedJournal, ForeignJournal }
+import ./journal { DamagedJournal, ForeignJournal, MaybeSaved }
 import ./pages { Damaged, MapFull, PageSize, Pages }
 import ./polygon { Polygon, Ring }
 import ./store { NoMap, OffTheMap, Store }
@@ -215,12 +215,11 @@ fn main() -> u8 {
       io.Error(e) => report(1, "{e}")
       NoMap(e) => report(1, "there's no map in {e.folder}")
       NotAMap(_) => report(1, "that isn't a map in a format that this version reads")
-      Damaged(e) => report(1, "the map is damaged: page {e.page} {e.problem.description}")
-      DamagedJournal(_) => report(1, "the map is damaged: its journal has the wrong checksum")
-      ForeignJournal(_) => report(
-        1,
-        "the journal is for another copy of the map: to keep the file pages, remove the journal",
-      )
+      Damaged(e) => report(1, "{e}")
+      DamagedJournal(e) => report(1, "{e}")
+      ForeignJournal(e) => report(1, "{e}")
+      MaybeSaved(e) =>
+        report(1, "{e.cause}; the polygon may have been saved, so run the same paint again")
       MapFull(_) => report(1, "the map has run out of page numbers")
     }
   }

@@ -26,6 +26,10 @@ pub data MapFull {}
 
 pub data Damaged { page: u32, problem: Problem }
 
+pub Damaged is Shown {
+  fn text(self) -> Text { "the map is damaged: page {@page} {@problem.description}" }
+}
+
 pub table Problem | description: LogLine {
   missing         | "is missing"
   wrong_checksum  | "has the wrong checksum"

@@ -11,7 +11,7 @@ import ./cover { Areas, Cover }
 import ./grid { Point, Rect, Side, Square }
 import ./ground { Shelf, count_cells, is_whole, pages_agree_with }
 import ./header { Header, header_bytes }
-import ./journal { Draft, Journal }
+import ./journal { Draft, Journal, MaybeSaved }
 import ./pages { Damaged, PageChanges, PageSize, Pages }
 import ./painting
 import ./patch { Patch }
@@ -146,6 +146,9 @@ fn Store.check_corner(self, point: Point) {
 pub fn paint(path: Path, polygon: Polygon, cover: Cover) -> Painted {
   claim if succeeds { Draft.commit returned _ }
 
+  // A failure says that the polygon may have been saved just when the commit has been tried.
+  claim if fails { (fails MaybeSaved(_)) == io.Folder.rename called }
+
   // A commit replaces any journal, so one that was left behind has to be applied first.
   claim before Draft.start(place, _, _) {
     any journal.open(opened, _) returned found {
@@ -183,7 +186,11 @@ pub fn paint(path: Path, polygon: Polygon, cover: Cover) -> Painted {
     fail e
   }
 
-  apply_journal(folder, target) catch io.Error(e) { return Painted { changed_cells, delay: e } }
+  apply_journal(folder, target) catch e {
+    if e is io.Error(delay) { return Painted { changed_cells, delay } }
+    fail MaybeSaved { cause: "{e}" }  // The journal didn't read back as it was written.
+  }
+
   Painted { changed_cells, delay: none }
 }
 
