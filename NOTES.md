@@ -1,15 +1,7 @@
 # Notes
 
 ## Open questions
-SPEC.md leaves these open. Each has the answer that the program gives today.
-- **What is ground that nobody has surveyed?** There are only the four covers, so a new map is all
-  of one of them: meadow, unless its maker chooses another.
-- **What shape is the map?** It's a square whose side is a power of two, as a quadtree's is. Land of
-  another shape takes a corner of a larger map.
-- **Which cells does a polygon paint?** Those whose centers are inside it.
-- **Do cells that only touch at a corner belong to one patch?** No. They have to share a side.
-- **Should there be a way to repair a map?** There's none, so damage means going back to a copy.
-- **How fast does a very long, thin patch have to be?** It can take minutes, as README.md says.
+There are none.
 
 ## Rules that must always hold
 1. A paint changes just the cells that are inside an odd number of its rings.
@@ -22,9 +14,12 @@ SPEC.md leaves these open. Each has the answer that the program gives today.
 7. A damaged page is reported, and never turned into a wrong answer.
 8. A journal only counts for the file that it was written for.
 9. Input with a ring that isn't closed changes nothing.
-10. A paint that exits with 1 or 2, and doesn't say that it may have been saved, has painted nothing.
+10. A paint that exits with 1 or 2, and doesn't say that it may have been saved, has painted
+    nothing.
 
 ## Other rules
+- A new map is all one cover: meadow, unless its maker chooses another.
+- A map is a square whose side is a power of two. Land of another shape takes a corner of one.
 - A cell whose center is exactly on an edge belongs to the polygon to the east of that edge, so two
   polygons that share an edge leave no gap and don't overlap.
 - A ring may cross itself. Ground that it encloses an even number of times is outside it.
@@ -40,8 +35,8 @@ SPEC.md leaves these open. Each has the answer that the program gives today.
   first, and fails if it can't.
 - Any failure of the commit says that the polygon may have been saved, even if it wasn't. So does a
   journal that doesn't read back just after its commit.
-- A paint that says so, or is killed, may have happened, whole. Until the next paint, a power cut may
-  then undo it, whole, even if a query has seen it. Running it again is harmless.
+- A paint that says so, or is killed, may have happened, whole. Until the next paint, a power cut
+  may then undo it, whole, even if a query has seen it. Running it again is harmless.
 - A paint that's refused or fails may first have finished copying an earlier paint's journal into
   place, which changes no answer.
 - Beside another map's file, or an earlier or later copy of its own, a journal stops every command
@@ -55,5 +50,5 @@ SPEC.md leaves these open. Each has the answer that the program gives today.
 - Queries never write, even after a crash.
 - A header that's intact but out of date can't be told from an older copy of the map. `area` with no
   corners reads nothing else, so it gives the older totals.
-- Nothing repairs damage. A command that needs a damaged page fails, even one that would paint over
-  it.
+- Nothing repairs damage, since stewards keep copies. A command that needs a damaged page fails,
+  even one that would paint over it.

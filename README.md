@@ -68,14 +68,17 @@ copy by hard links, since a paint changes the file in place.
 - The areas that `area` prints add up to all of the rectangle that was asked for, or the whole map.
 - Provided that the header and each page read back as they were written:
   - A paint that succeeds commits a header whose tree has the new cover in every cell whose center
-    is inside the polygon, and the old cover in every other cell.
-  - The count that `paint` prints is the number of cells inside the polygon that had another cover.
+    is inside an odd number of its rings, and the old cover in every other cell.
+  - The count that `paint` prints is the number of cells that are inside an odd number of its
+    rings and had another cover.
   - Each area that `area` prints is the exact number of cells with that cover in the rectangle,
     after any number of paints.
   - `patch` prints the cell's cover, and the exact number of cells that can be reached from it
     across shared sides without leaving that cover. That holds whatever its cache keeps or drops.
 - A rectangle, a polygon or a cell that's off the map is refused and never clipped, and none that's
   on the map is refused as being off it.
+- No ring from a file is painted unless its last corner is its first. Finding the rings in the file,
+  and refusing all of them if one isn't closed, is only tested.
 - A paint only succeeds after its journal has been committed by a durable rename. It doesn't start
   that journal until it has found no earlier one, or has applied the one that it found.
 - Once a paint has tried that rename, any failure that it reports has the exit code 1 and says that
@@ -97,6 +100,8 @@ the free list, and makes sure that each page is in just one of them.
 - That a kill, a power cut or a failing disk leaves a polygon complete or absent, and that a second
   failure during the recovery loses nothing. That's tried at a paint's file operations on a
   simulated disk, and the first part also by killing the real program.
+- That a paint whose disk fails has painted nothing, unless it succeeds or says that it may have
+  been saved.
 - That the header and the pages read back as they were written: their format, the free list and the
   journal. Each layout is pinned byte for byte, and src/golden has a map and a journal from the
   first version, which still have to open.
@@ -106,8 +111,8 @@ the free list, and makes sure that each page is in just one of them.
   folder is moved or replaced.
 - That no page is lost or used twice, that commands at the same time act as if they took turns, and
   that queries can't keep a paint waiting for ever.
-- That sound requests succeed, reading the command line and a file of corners, the messages and exit
-  codes, and what `check` prints.
+- That sound requests succeed, reading the command line and a file of rings, the other messages and
+  exit codes, and what `check` prints.
 
 ## Speed
 A triangle with sides of about 10 million cells makes 70 million squares in a 59 MB file. Painting
