@@ -6,8 +6,10 @@ There are none.
 ## Rules that must always hold
 1. A paint changes just the cells that are inside an odd number of its rings.
 2. Four sibling squares with the same cover are always merged.
-3. Areas are exact cell counts, and add up to the rectangle that was asked for, or the whole map.
-4. A patch is all the cells that can be reached from the spot without leaving its cover.
+3. Areas are exact cell counts, and add up to the rectangle or the parcel that was asked for, or the
+   whole map.
+4. A patch is all the cells that can be reached from the spot without leaving its cover, or the
+   parcel if there is one.
 5. A kill, a power cut or a full disk leaves a polygon complete or absent, and a polygon that was
    reported as painted stays painted.
 6. No page is lost or used twice: each is in the tree or free, and free pages are used again.
@@ -16,6 +18,12 @@ There are none.
 9. Input with a ring that isn't closed changes nothing.
 10. A paint that exits with 1 or 2, and doesn't say that it may have been saved, has painted
     nothing.
+11. A parcel is just the cells that painting its rings would cover, and ground outside it never
+    changes an answer about it.
+12. Each cell of a cover, in the parcel or else the map, is in exactly one of the patches that
+    `patches` finds. So its total matches `area`, and `patch` at a listed cell gives the listed size.
+13. A query answers from one state of the map, and prints nothing if it's refused or meets damage.
+14. A query doesn't hold the map while it waits for its parcel, or for its answer to be read.
 
 ## Other rules
 - A new map is all one cover: meadow, unless its maker chooses another.
@@ -26,7 +34,10 @@ There are none.
 - A ring of just one corner doesn't repeat it, so it's refused as not closed.
 - A blank line may have any of Unicode's white space, also around its comma. `,,` isn't blank.
 - `corner N must be X,Y` counts the corners from the start of the input, through all its rings.
-- A polygon or a rectangle with a corner off the map is refused, and not clipped.
+- A polygon, a parcel or a rectangle with a corner off the map is refused, and not clipped.
+- A parcel is read before the map is opened, so a mistake in its file is reported first. A corner
+  that's off the map is reported before a cell that's off the map or outside the parcel.
+- `--at-least` takes only digits, as a corner does, but any number of them.
 - `create` never replaces a map, and refuses a folder that still has a journal.
 - The file doesn't shrink. Freed pages stay in it until a later paint needs them.
 - A paint needs room for a second copy of the pages that it writes, until it ends.
@@ -51,4 +62,5 @@ There are none.
 - A header that's intact but out of date can't be told from an older copy of the map. `area` with no
   corners reads nothing else, so it gives the older totals.
 - Nothing repairs damage, since stewards keep copies. A command that needs a damaged page fails,
-  even one that would paint over it.
+  even one that would paint over it. A query about a parcel needs only pages whose square has some
+  of the parcel or of its rings.
