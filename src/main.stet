@@ -16,7 +16,7 @@ import ./store { NoMap, OffTheMap, Store }
 type Command =
   | create(map: cli.File, NewMap)                 // make a map that's all one cover
   | paint(map: cli.File, cover: Cover, Boundary)  // give a polygon this cover
-  | area(map: cli.File, corners: Corners)         // total each cover, between two corners or in all
+  | area(map: cli.File, Region)                   // total each cover, in a region or in all
   | patch(map: cli.File, cell: Point)             // measure the connected patch around a cell
   | check(map: cli.File)                          // look for damage, and print the map's size
 
@@ -31,11 +31,17 @@ data Boundary {
   file: cli.FileOrDash?,  // read closed rings, with blank lines between, from this file
 } where corners.is_empty() or file is none, "give the corners or --from, and not both"
 
+data Region {
+  corners: Corners,         // a rectangle's opposite corners
+  within: cli.FileOrDash?,  // keep to the parcel whose rings are in this file
+} where corners.is_empty() or within is none, "give the corners or --within, and not both"
+
 type Corners = List<Point> where it.size == 0 or it.size == 2, "must be two corners, or none"
 
 Command is cli.Cli
 NewMap is cli.Cli { cover as "--cover" }
 Boundary is cli.Cli { corners as "CORNER", file as "--from FILE" }
+Region is cli.Cli { corners as "CORNERS", within as "--within FILE" }
 
 type BadPolygon = not_a_point(position: Int) | not_closed(ring: Int) | too_few_corners
 
@@ -58,7 +64,7 @@ fn run(command: Command) {
   claim before store.paint(_, _, _) { command is :paint(_, _, _) }
 
   // Each command is handed just what was on the command line.
-  claim before print_areas(_, given) { command is :area(_, corners) and given == corners }
+  claim before print_areas(_, given, _) { command is :area(_, region) and given == region.corners }
   claim before print_patch(_, given) { command is :patch(_, cell) and given == cell }
   claim before paint(_, drawn, given) {
     command is :paint(_, cover, boundary)
@@ -76,7 +82,7 @@ fn run(command: Command) {
   match command {
     :create(map, new) => store.create(map.path(), new.side, new.cover, new.page_size)
     :paint(map, cover, boundary) => paint(map.path(), read_polygon(boundary), cover)
-    :area(map, corners) => print_areas(map.path(), corners)
+    :area(map, region) => print_areas(map.path(), region.corners, read_parcel(region.within))
     :patch(map, cell) => print_patch(map.path(), cell)
     :check(map) => print_summary(map.path())
   }
@@ -86,10 +92,17 @@ fn read_polygon(boundary: Boundary) -> Polygon {
   claim if succeeds and boundary.file is none { result is [ring] and ring == boundary.corners }
 
   file = boundary.file else return [Ring.of(boundary.corners) else fail BadPolygon.too_few_corners]
+  read_closed_rings(io.reader_or_stdin(file.path()))
+}
+
+// This may wait for its input, so it comes before the map is opened.
+fn read_parcel(within: cli.FileOrDash?) -> Polygon? {
+  read_closed_rings(io.reader_or_stdin((try within).path()))
+}
+
+fn read_closed_rings(take input: io.Reader) -> Polygon {
   var rings = List<Ring>()
-  for corners in take read_rings(io.reader_or_stdin(file.path())) {
-    rings.push(closed_ring(corners, rings.size + 1))
-  }
+  for corners in take read_rings(input) { rings.push(closed_ring(corners, rings.size + 1)) }
 
   Polygon.of(rings) else fail BadPolygon.too_few_corners
 }
@@ -153,15 +166,25 @@ spec fn is_asked_for(rect: Rect, corners: [Point], side: Int) -> Bool {
   }
 }
 
-fn print_areas(folder: Path, corners: Corners) {
+fn print_areas(folder: Path, corners: Corners, parcel: Polygon?) {
   // It prints the areas of the rectangle that was asked for, or else the whole map's.
   claim before Store.areas(map, rect) { is_asked_for(rect, corners, map.header.side) }
-  claim if succeeds {
+  claim if succeeds and parcel is none {
     last Store.areas returned areas and print_totals(areas) called
   }
 
-  map = store.open(folder)
-  print_totals(map.areas(if corners is [a, b] { Rect.between(a, b) } else { map.square().rect() }))
+  // Given a parcel, it prints that one's areas.
+  claim if succeeds and parcel is some(rings) {
+    last Store.parcel_areas(_, rings) returned areas and print_totals(areas) called
+  }
+
+  areas = measure_areas(store.open(folder), corners, parcel)
+  print_totals(areas)
+}
+
+fn measure_areas(take map: Store, corners: Corners, parcel: Polygon?) -> Areas {
+  if parcel is some(rings) { return map.parcel_areas(rings) }
+  map.areas(if corners is [a, b] { Rect.between(a, b) } else { map.square().rect() })
 }
 
 fn print_totals(areas: Areas) {

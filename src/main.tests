@@ -853,3 +853,66 @@ test "check finds a damaged page that a query doesn't need" with scenarios {
     expect pages_file() == bytes and read_file_bytes("m/journal.draft") is none
   })
 }
+
+const scrub_stands = """
+  2,2 20,2 20,14 16,14 16,6 6,6 6,14 2,14 2,2
+
+  28,10 32,10 32,14 28,14 28,10
+
+  24,14 28,14 28,18 24,18 24,14
+
+  10,20 10,26 4,26 10,20
+
+  14,22 15,22 15,23 14,23 14,22
+
+  """
+
+// It cuts the arms off the first stand, and has a hole in the second.
+const holed_parcel = "0,8 36,8 30,30 0,30 0,8\n\n28,10 30,10 30,12 28,12 28,10\n"
+
+fn make_preserve() {
+  _ = output("create big --side 1073741824")
+  expect run_command("paint big scrub --from -", input: scrub_stands)
+    == CommandResult { stdout: "190 cells changed to scrub\n" }
+  write_file("parcel", holed_parcel)
+}
+
+test "a parcel's areas" with scenarios {
+  with_tool(() => {
+    make_preserve()
+    expect output("area big --within parcel") == totals(623, 0, 0, 98)
+    expect run_command("area big --within -", input: holed_parcel).stdout == totals(623, 0, 0, 98)
+
+    write_file("nothing", "0,0 9,9 4,4 0,0")
+    expect output("area big --within nothing") == totals(0, 0, 0, 0)
+
+    both = run_command("area big 0,0 4,4 --within parcel")
+    expect both.exit_code == 2 and both.stdout == "" and both.stderr.contains("not both")
+  })
+}
+
+const parcel_queries: List<Text> = ["area m"]
+
+test "a parcel is refused just as a polygon to paint is" with scenarios {
+  square = "0,0 4,0 4,4 0,4 0,0"
+  with_tool(() => {
+    _ = output("create m --side 8")
+    for query in parcel_queries {
+      for input in [
+        "",
+        "0,0 8,0 8,8 0,3",
+        "{square}\n\n5,5 6,6 5,6",
+        "{square}\n\n5,5 6,6 5,5",
+        "{square}\n\n5,5 8;5 5,8 5,5",
+        "{square}\n\n5,5 9,5 5,8 5,5",
+        "5,5 5,9 8,5 5,5\n\n{square}",
+      ] {
+        refusal = run_command("paint m scrub --from -", input: input)
+        expect refusal.exit_code == 2 and refusal.stdout == ""
+        expect run_command("{query} --within -", input: input) == refusal
+      }
+
+      expect run_command("{query} --within lost") == run_command("paint m scrub --from lost")
+    }
+  })
+}

@@ -59,6 +59,11 @@ pub fn scattered_strokes(seed: Size, count: Int) -> List<Stroke> {
   strokes
 }
 
+// One to three rings, which cross themselves and each other.
+pub fn scattered_parcel(seed: Size) -> Polygon {
+  scattered_strokes(seed + (1 << 16), 1 + seed % 3).map(stroke => stroke.ring())
+}
+
 // A map with a value for every cell.
 pub data Grid { width: Int = side, cells: List<Cover> = List.filled(side * side, Cover.meadow) }
 
@@ -77,6 +82,17 @@ pub fn Grid.count(self, cover: Cover, rect: Rect) -> Int {
   var cells = 0
   for y in rect.top..rect.bottom {
     for x in rect.left..rect.right { cells += Int(@at(x, y) == cover) }
+  }
+
+  cells
+}
+
+pub fn Grid.count_within(self, cover: Cover, parcel: Polygon) -> Int {
+  var cells = 0
+  for y in 0..@width {
+    for x in 0..@width {
+      cells += Int(@at(x, y) == cover and is_painted(parcel, x, y))
+    }
   }
 
   cells

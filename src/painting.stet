@@ -110,7 +110,7 @@ fn open(take node: Tree, square: Square) -> Quarters {
   }
 
   match take node {
-    :leaf(cover) => [:leaf(cover), :leaf(cover), :leaf(cover), :leaf(cover)]
+    :leaf(cover) => tree.all_of(cover)
     :split(quad) => (take quad.value).into_quarters()
     :link(link) => load_and_free(link.value).into_quarters()
   }

@@ -15,7 +15,7 @@ import ./journal { Draft, Journal, MaybeSaved }
 import ./pages { Damaged, PageChanges, PageSize, Pages }
 import ./painting
 import ./patch { Patch }
-import ./polygon { Polygon }
+import ./polygon { Outline, Polygon }
 import ./reach { Search }
 import ./survey
 import ./transaction { Transaction }
@@ -112,6 +112,13 @@ pub fn Store.areas(self, rect: Rect) -> Areas {
   with Pages = self { survey.areas_in(@header.root, @square(), rect) }
 }
 
+pub fn Store.parcel_areas(self, parcel: Polygon) -> Areas {
+  @check_corners(parcel)
+  with Pages = self {
+    survey.areas_within(@header.root, Outline.of(parcel, @square()))
+  }
+}
+
 pub fn Store.patch(self, spot: Point) -> Patch {
   claim (fails OffTheMap(_)) == (spot.x >= @header.side or spot.y >= @header.side)
 
@@ -134,6 +141,12 @@ pub fn Store.audit(self) -> Summary {
 spec fn is_on_map(polygon: Polygon, side: Int) -> Bool {
   every ring in polygon {
     every corner in ring { corner.x <= side and corner.y <= side }
+  }
+}
+
+fn Store.check_corners(self, polygon: Polygon) {
+  for ring in polygon {
+    for corner in ring { @check_corner(corner) }
   }
 }
 
@@ -176,10 +189,7 @@ pub fn paint(path: Path, polygon: Polygon, cover: Cover) -> Painted {
   apply_journal(folder, target)
 
   map = open_locked(folder, held)
-  for ring in polygon {
-    for corner in ring { map.check_corner(corner) }
-  }
-
+  map.check_corners(polygon)
   changed_cells = map.commit_polygon(folder, polygon, cover) catch e {
     // This only gives the room back sooner, since the next paint discards the draft too.
     journal.discard_draft(folder) catch _ {}

@@ -1,9 +1,10 @@
-// Totals the covers in a rectangle. It only reads the pages that the rectangle's border cuts.
+// Totals the covers in a rectangle or a parcel. It only reads the pages that its border cuts.
 import ./cover { Areas, Cover }
 import ./grid { Rect, Square }
 import ./ground { Shelf, cells_in_both, count_cells, is_whole, pages_agree_with }
 import ./pages
-import ./tree { Quad, Tree }
+import ./polygon { Outline }
+import ./tree { Quad, Quarters, Tree }
 
 // The areas of the part of `rect` that's in `square`, for which `node` stands.
 pub fn areas_in(node: Tree, square: Square, rect: Rect) -> Areas {
@@ -46,5 +47,32 @@ fn areas_in_quad(quad: Quad, square: Square, rect: Rect) -> Areas {
   northeast = areas_in(quad.quarters[1], square.quarter(1), rect)
   southwest = areas_in(quad.quarters[2], square.quarter(2), rect)
   southeast = areas_in(quad.quarters[3], square.quarter(3), rect)
+  northwest.plus(northeast).plus(southwest.plus(southeast))
+}
+
+// The areas of the cells that the outline takes from its square, for which `node` stands.
+pub fn areas_within(node: Tree, outline: Outline) -> Areas {
+  proved require node.fits(outline.square.side)
+
+  match outline.coverage() {
+    :outside => Areas {}
+    :inside => node.areas(outline.square.side)
+    :partly => match node {
+      :leaf(cover) => areas_within_quarters(tree.all_of(cover), outline)
+      :split(quad) => areas_within_quarters(quad.quarters, outline)
+      :link(link) => areas_within_quarters(pages.load(link.value).quarters, outline)
+    }
+  }
+}
+
+fn areas_within_quarters(quarters: Quarters, outline: Outline) -> Areas {
+  require outline.square.side > 1
+  proved require every at in 0..4 { quarters[at].fits(outline.square.side / 2) }
+
+  square = outline.square
+  northwest = areas_within(quarters[0], outline.within(square.quarter(0)))
+  northeast = areas_within(quarters[1], outline.within(square.quarter(1)))
+  southwest = areas_within(quarters[2], outline.within(square.quarter(2)))
+  southeast = areas_within(quarters[3], outline.within(square.quarter(3)))
   northwest.plus(northeast).plus(southwest.plus(southeast))
 }

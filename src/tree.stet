@@ -70,6 +70,9 @@ pub fn join(side: Side, take quarters: Quarters) -> Tree {
   :split(Box.of(Quad { side, quarters, bytes }))
 }
 
+// The quarters of a leaf.
+pub fn all_of(cover: Cover) -> Quarters { [:leaf(cover), :leaf(cover), :leaf(cover), :leaf(cover)] }
+
 pub fn Quad.into_quarters(take self) -> Quarters { take @quarters }
 
 // The room that the tree takes on its page.
