@@ -36,6 +36,12 @@ pub fn Rect.between(a: Point, b: Point) -> Rect {
   Rect { left: min(a.x, b.x), top: min(a.y, b.y), right: max(a.x, b.x), bottom: max(a.y, b.y) }
 }
 
+pub fn Rect.of_cell(cell: Point) -> Rect {
+  require cell.x < max_side and cell.y < max_side
+
+  Rect { left: cell.x, top: cell.y, right: cell.x + 1, bottom: cell.y + 1 }
+}
+
 pub fn Rect.cells(self) -> Int { (@right - @left) * (@bottom - @top) }
 
 pub fn Rect.has(self, x: Int, y: Int) -> Bool { @left <= x < @right and @top <= y < @bottom }

@@ -10,14 +10,14 @@ import ./header { NotAMap }
 import ./journal { DamagedJournal, ForeignJournal, MaybeSaved }
 import ./pages { Damaged, MapFull, PageSize, Pages }
 import ./polygon { Polygon, Ring }
-import ./store { NoMap, OffTheMap, Store }
+import ./store { NoMap, OffTheMap, OutsideParcel, Store }
 
 // Keeps a map of land cover in a folder. A point is X,Y, counted in cells from the northwest.
 type Command =
   | create(map: cli.File, NewMap)                 // make a map that's all one cover
   | paint(map: cli.File, cover: Cover, Boundary)  // give a polygon this cover
   | area(map: cli.File, Region)                   // total each cover, in a region or in all
-  | patch(map: cli.File, cell: Point)             // measure the connected patch around a cell
+  | patch(map: cli.File, cell: Point, Limit)      // measure the connected patch around a cell
   | check(map: cli.File)                          // look for damage, and print the map's size
 
 data NewMap {
@@ -36,12 +36,17 @@ data Region {
   within: cli.FileOrDash?,  // keep to the parcel whose rings are in this file
 } where corners.is_empty() or within is none, "give the corners or --within, and not both"
 
+data Limit {
+  within: cli.FileOrDash?,  // keep to the parcel whose rings are in this file
+}
+
 type Corners = List<Point> where it.size == 0 or it.size == 2, "must be two corners, or none"
 
 Command is cli.Cli
 NewMap is cli.Cli { cover as "--cover" }
 Boundary is cli.Cli { corners as "CORNER", file as "--from FILE" }
 Region is cli.Cli { corners as "CORNERS", within as "--within FILE" }
+Limit is cli.Cli { within as "--within FILE" }
 
 type BadPolygon = not_a_point(position: Int) | not_closed(ring: Int) | too_few_corners
 
@@ -65,7 +70,7 @@ fn run(command: Command) {
 
   // Each command is handed just what was on the command line.
   claim before print_areas(_, given, _) { command is :area(_, region) and given == region.corners }
-  claim before print_patch(_, given) { command is :patch(_, cell) and given == cell }
+  claim before print_patch(_, given, _) { command is :patch(_, cell, _) and given == cell }
   claim before paint(_, drawn, given) {
     command is :paint(_, cover, boundary)
       and given == cover
@@ -83,7 +88,7 @@ fn run(command: Command) {
     :create(map, new) => store.create(map.path(), new.side, new.cover, new.page_size)
     :paint(map, cover, boundary) => paint(map.path(), read_polygon(boundary), cover)
     :area(map, region) => print_areas(map.path(), region.corners, read_parcel(region.within))
-    :patch(map, cell) => print_patch(map.path(), cell)
+    :patch(map, cell, limit) => print_patch(map.path(), cell, read_parcel(limit.within))
     :check(map) => print_summary(map.path())
   }
 }
@@ -203,13 +208,13 @@ fn print_totals(areas: Areas) {
   Console.print("total {areas.total()}")
 }
 
-fn print_patch(folder: Path, cell: Point) {
+fn print_patch(folder: Path, cell: Point, parcel: Polygon?) {
   // It prints the patch around the cell that was asked for.
   claim before Console.print(line) {
-    last Store.patch(_, cell) returned found and line == "{found.cover.name} {found.cells}"
+    last Store.patch(_, cell, parcel) returned found and line == "{found.cover.name} {found.cells}"
   }
 
-  patch = store.open(folder).patch(cell)
+  patch = store.open(folder).patch(cell, parcel)
   Console.print("{patch.cover.name} {patch.cells}")
 }
 
@@ -231,6 +236,7 @@ fn main() -> u8 {
   run(command) catch failure {
     return match failure {
       OffTheMap(e) => report(2, "{e.point} is off the map, which is {e.side} cells on a side")
+      OutsideParcel(e) => report(2, "{e.cell} is outside the parcel")
       BadPolygon(:not_a_point(position)) => report(2, "corner {position} must be X,Y, on the map")
       BadPolygon(:not_closed(ring)) =>
         report(2, "ring {ring} isn't closed: it must end with its first corner")

@@ -1,6 +1,6 @@
 // These tests run the real main on a simulated machine.
 import sim
-import ./model { Grid, Spot, Stroke, scattered_strokes, small_side }
+import ./model { Grid, Spot, Stroke, scattered_parcel, scattered_strokes, small_side }
 import server/scenarios {
   CommandResult, check_all_or_nothing, check_concurrent, main_host, power_loss, read_file_bytes,
   remove_file, run_command, set_disk_fault, write_file,
@@ -207,7 +207,7 @@ fn small_cells() -> List<Point> {
 fn scrub_cells() -> List<Point> {
   main_host().run_function(() => {
     map = store.open("m") catch e { panic("{e}") }
-    small_cells().filter(cell => (map.patch(cell) catch e { panic("{e}") }).cover is :scrub)
+    small_cells().filter(cell => (map.patch(cell, none) catch e { panic("{e}") }).cover is :scrub)
   })
 }
 
@@ -891,7 +891,56 @@ test "a parcel's areas" with scenarios {
   })
 }
 
-const parcel_queries: List<Text> = ["area m"]
+test "a patch keeps to its parcel" with scenarios {
+  with_tool(() => {
+    make_preserve()
+    expect output("patch big 17,13") == "scrub 136\n"
+    expect run_command("patch big 17,13 --within -", input: holed_parcel)
+      == CommandResult { stdout: "scrub 24\n" }
+    expect output("patch big 0,8 --within parcel") == "meadow 623\n"
+    for cell in ["29,11", "2,7", "1073741823,1073741823"] {
+      expect run_command("patch big {cell} --within parcel")
+        == failure(2, "{cell} is outside the parcel")
+    }
+
+    expect run_command("patch big 1073741824,0 --within parcel")
+      == failure(2, "1073741824,0 is off the map, which is 1073741824 cells on a side")
+  })
+}
+
+fn write_rings(name: Str, rings: [Ring]) {
+  lines = rings.map(ring => (ring + [ring[0]]).map(corner => "{corner}").join(" "))
+  write_file(name, lines.join("\n\n"))
+}
+
+// Paints a new map on disk, whose pages are as small as they can be, and returns its model.
+fn make_scattered_map(seed: Size) -> Grid {
+  _ = output("create m --side {model.side} --page-size 256")
+  var expected = Grid {}
+  for stroke in scattered_strokes(seed, seed % 6) { paint_both(stroke, edit expected) }
+  expected
+}
+
+test "a patch in any parcel has the cells that a walk within it finds" (seed: u16) with scenarios {
+  parcel = scattered_parcel(seed)
+  with_tool(() => {
+    expected = make_scattered_map(seed)
+    write_rings("parcel", parcel)
+    for Spot { x, y } in scattered_strokes(seed + 1, 1)[0].shape
+        .filter(at => max(at.x, at.y) < model.side) {
+      expect run_command("patch m {x},{y} --within parcel")
+        == if model.is_painted(parcel, x, y) {
+          CommandResult {
+            stdout: "{expected.at(x, y).name} {expected.patch_cells(x, y, parcel)}\n",
+          }
+        } else {
+          failure(2, "{x},{y} is outside the parcel")
+        }
+    }
+  })
+}
+
+const parcel_queries: List<Text> = ["area m", "patch m 1,1"]
 
 test "a parcel is refused just as a polygon to paint is" with scenarios {
   square = "0,0 4,0 4,4 0,4 0,0"

@@ -99,11 +99,12 @@ pub fn Grid.count_within(self, cover: Cover, parcel: Polygon) -> Int {
 }
 
 // Walks from cell to cell.
-pub fn Grid.patch_cells(self, x: Int, y: Int) -> Int {
+pub fn Grid.patch_cells(self, x: Int, y: Int, parcel: Polygon? = none) -> Int {
   var seen = List.filled(@width * @width, false), waiting: List<(Int, Int)> = [(x, y)], cells = 0
   while waiting.pop() is some((a, b)) {
     if not (0 <= a < @width and 0 <= b < @width) { continue }
     if seen[b * @width + a] or @at(a, b) != @at(x, y) { continue }
+    if parcel is some(rings) and not is_painted(rings, a, b) { continue }
     seen[b * @width + a] = true
     cells += 1
     waiting.extend([(a - 1, b), (a + 1, b), (a, b - 1), (a, b + 1)])

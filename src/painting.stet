@@ -101,6 +101,41 @@ fn paint_square(take node: Tree, outline: Outline, cover: Cover) -> Tree {
   }
 }
 
+// Returns the root of a map that has `cover` just where this one has it inside the parcel. Its
+// other ground means nothing. It shares the pages that are wholly inside, and reads none that's
+// outside.
+pub fn clip(take root: Tree, side: Side, parcel: Polygon, cover: Cover) -> Tree {
+  proved require root.fits(side)
+  claim if succeeds { result.fits(side) and result is not :split(_) }
+
+  clipped = clip_square(root, Outline.of(parcel, Square { x: 0, y: 0, side }), cover)
+  if clipped is :split(_) { saved(clipped, side) } else { clipped }
+}
+
+fn clip_square(take node: Tree, outline: Outline, cover: Cover) -> Tree {
+  proved require node.fits(outline.square.side)
+  claim if succeeds { result.fits(outline.square.side) }
+
+  blank = Tree.leaf(if cover is :meadow { :woodland } else { :meadow })
+  if node.plainly_lacks(cover) { return blank }
+  match outline.coverage() {
+    :outside => blank
+    :inside => node
+    :partly => {
+      square = outline.square
+      var quarters = open(node, square)
+      for at in 0..4 {
+        invariant quarters_fit(quarters, square)
+
+        whole = replace(edit quarters[at], :leaf(cover))
+        quarters[at] = clip_square(whole, outline.within(square.quarter(at)), cover)
+      }
+
+      join_to_fit(square, quarters)
+    }
+  }
+}
+
 fn open(take node: Tree, square: Square) -> Quarters {
   require square.side > 1
   proved require node.fits(square.side)

@@ -40,7 +40,7 @@ pub fn around(root: Tree, side: Side, spot: Point, cache_bytes: Size = usual_cac
   }
 
   whole = Square { x: 0, y: 0, side }
-  cell = Rect { left: spot.x, top: spot.y, right: spot.x + 1, bottom: spot.y + 1 }
+  cell = Rect.of_cell(spot)
   cover = cover_of(root, whole, cell)
   var flood = Flood { cover, map_side: side, marks: Marks.new(root, whole, cache_bytes) }
   prove every shelf: Shelf {
@@ -68,7 +68,7 @@ pub fn around(root: Tree, side: Side, spot: Point, cache_bytes: Size = usual_cac
   Patch { cover, cells: flood.cells }
 }
 
-fn cover_of(root: Tree, whole: Square, cell: Rect) -> Cover {
+pub fn cover_of(root: Tree, whole: Square, cell: Rect) -> Cover {
   proved require root.fits(whole.side), cell.right == cell.left + 1, cell.bottom == cell.top + 1
   claim every shelf: Shelf {
     if succeeds and pages_agree_with(shelf) and is_whole(shelf, root, whole.side) {

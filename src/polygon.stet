@@ -3,7 +3,7 @@
 // A cell is inside a ring if a ray that runs west from its center crosses an odd number of its
 // edges. A center that's exactly on an edge counts as east of it, so two rings that share an edge
 // never both take a cell, and leave none out.
-import ./grid { Line, Point, Rect, Square }
+import ./grid { Line, Point, Rect, Square, max_side }
 
 // Its corners, in either direction. The last one is joined to the first.
 pub type Ring = List<Point> where it.size >= 3
@@ -92,6 +92,12 @@ pub fn Outline.of(polygon: Polygon, square: Square) -> Outline {
   }
 
   Outline { square, edges }.within(square)
+}
+
+pub fn has_cell(polygon: Polygon, cell: Point) -> Bool {
+  require cell.x < max_side and cell.y < max_side
+
+  Outline.of(polygon, Square { x: cell.x, y: cell.y, side: 1 }).coverage() is :inside
 }
 
 fn edges_of(ring: Ring) -> List<Edge> {

@@ -56,6 +56,7 @@ test "every cell agrees with the model" (first: Corners, others: List<Corners>) 
   for y in 0..small_side {
     for x in 0..small_side {
       expect covers(polygon, small_side, x, y) == model.is_painted(polygon, x, y)
+      expect has_cell(polygon, Point { x, y }) == model.is_painted(polygon, x, y)
     }
   }
 }

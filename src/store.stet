@@ -17,14 +17,17 @@ import ./painting
 import ./patch { Patch }
 import ./polygon { Outline, Polygon }
 import ./reach { Search }
+import ./scratch { Scratch }
 import ./survey
 import ./transaction { Transaction }
+import ./tree { Tree }
 
 // A map that's open. No other run can change it until this is dropped.
 pub type Store { _lock: io.Lock, file: io.File, pending: Journal?, pub readonly header: Header }
 
 pub data NoMap { folder: Text }
 pub data OffTheMap { point: Point, side: Side }
+pub data OutsideParcel { cell: Point }
 
 // A polygon that's safely on disk. If there's a `delay`, that kept it from leaving the journal.
 pub data Painted { changed_cells: Int, delay: io.Error? }
@@ -89,6 +92,22 @@ Store is Pages {
   }
 }
 
+// A map that has been clipped to a parcel. The pages along the parcel's edge are its own.
+type Clipped { map: read Store, scratch: Scratch, root: Tree }
+
+Clipped is Pages {
+  fn read(self, number: u32) -> List<u8> { @scratch.page(number) else @map.read(number) }
+}
+
+fn Store.clip(self, parcel: Polygon, cover: Cover) -> Clipped {
+  var scratch = Scratch(@header)
+  root = with Pages = self, PageChanges = edit scratch {
+    painting.clip(@header.root, @header.side, parcel, cover)
+  }
+
+  Clipped { map: self, scratch, root }
+}
+
 pub fn Store.square(self) -> Square { Square { x: 0, y: 0, side: @header.side } }
 
 // The map's whole tree is on the shelf, and so is each page that has been loaded or saved.
@@ -119,7 +138,7 @@ pub fn Store.parcel_areas(self, parcel: Polygon) -> Areas {
   }
 }
 
-pub fn Store.patch(self, spot: Point) -> Patch {
+pub fn Store.patch(self, spot: Point, parcel: Polygon?) -> Patch {
   claim (fails OffTheMap(_)) == (spot.x >= @header.side or spot.y >= @header.side)
 
   // The answer is the patch around this cell of this map.
@@ -130,8 +149,15 @@ pub fn Store.patch(self, spot: Point) -> Patch {
     }
   }
 
-  if not @square().rect().has(spot.x, spot.y) { fail OffTheMap { point: spot, side: @header.side } }
-  with Pages = self { patch.around(@header.root, @header.side, spot) }
+  Header { side, root, .. } = @header
+  if parcel is some(rings) { @check_corners(rings) }
+  if not @square().rect().has(spot.x, spot.y) { fail OffTheMap { point: spot, side } }
+  rings = parcel else return with Pages = self { patch.around(root, side, spot) }
+  if not polygon.has_cell(rings, spot) { fail OutsideParcel { cell: spot } }
+
+  cover = with Pages = self { patch.cover_of(root, @square(), Rect.of_cell(spot)) }
+  clipped = @clip(rings, cover)
+  with Pages = clipped { patch.around(clipped.root, side, spot) }
 }
 
 pub fn Store.audit(self) -> Summary {

@@ -84,6 +84,15 @@ pub fn Tree.bytes(self) -> Int {
   }
 }
 
+// Whether the node shows that its square has none of this cover, with no need to look inside it.
+pub fn Tree.plainly_lacks(self, cover: Cover) -> Bool {
+  match self {
+    :leaf(own) => own != cover
+    :split(_) => false
+    :link(link) => link.areas.of(cover) == 0
+  }
+}
+
 pub fn joined_bytes(quarters: Quarters) -> Int {
   quad_bytes + quarters[0].bytes() + quarters[1].bytes() + quarters[2].bytes() + quarters[3].bytes()
 }
