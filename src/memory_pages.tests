@@ -1,5 +1,7 @@
 // Pages in memory, for the tests of the tree. They're as small as pages can be, so that a small map
 // takes several.
+import random
+import ./grid { Square }
 import ./model { Grid, Stroke }
 import ./pages { Damaged, PageChanges, PageSize, Pages }
 import ./painting
@@ -35,4 +37,19 @@ pub fn paint_both(strokes: [Stroke]) -> (Tree, Grid) {
   }
 
   (root, expected)
+}
+
+// Builds a square's tree straight from the cells, and gives about half its Quads a page of their
+// own.
+pub fn tree_of(ground: Grid, square: Square, edit rng: random.Rng) -> Tree {
+  if square.side == 1 { return :leaf(ground.at(square.x, square.y)) }
+  joined = tree.join(square.side, [
+    tree_of(ground, square.quarter(0), edit rng),
+    tree_of(ground, square.quarter(1), edit rng),
+    tree_of(ground, square.quarter(2), edit rng),
+    tree_of(ground, square.quarter(3), edit rng),
+  ])
+  :split(quad) = joined else return joined
+  needs_page = square.side == ground.width or quad.bytes > 60
+  if needs_page or rng.below(2) == 0 { :link(Box.of(pages.save(quad.value))) } else { joined }
 }

@@ -2,6 +2,7 @@
 import random
 import ./cover { Cover }
 import ./grid { Point, Rect }
+import ./labels { Extent }
 import ./polygon { Polygon, Ring }
 
 // Few lines, so that generated corners often coincide or line up.
@@ -98,17 +99,40 @@ pub fn Grid.count_within(self, cover: Cover, parcel: Polygon) -> Int {
   cells
 }
 
-// Walks from cell to cell.
 pub fn Grid.patch_cells(self, x: Int, y: Int, parcel: Polygon? = none) -> Int {
-  var seen = List.filled(@width * @width, false), waiting: List<(Int, Int)> = [(x, y)], cells = 0
+  var seen = List.filled(@width * @width, false)
+  @walk(x, y, parcel, edit seen).size
+}
+
+// Walks from cell to cell, and returns those that it hadn't seen.
+fn Grid.walk(self, x: Int, y: Int, parcel: Polygon?, edit seen: List<Bool>) -> List<Point> {
+  var waiting: List<(Int, Int)> = [(x, y)], cells = List<Point>()
   while waiting.pop() is some((a, b)) {
     if not (0 <= a < @width and 0 <= b < @width) { continue }
     if seen[b * @width + a] or @at(a, b) != @at(x, y) { continue }
     if parcel is some(rings) and not is_painted(rings, a, b) { continue }
     seen[b * @width + a] = true
-    cells += 1
+    cells.push(Point { x: a, y: b })
     waiting.extend([(a - 1, b), (a + 1, b), (a, b - 1), (a, b + 1)])
   }
 
   cells
+}
+
+// Going row by row meets each patch at its first cell, and the sort keeps ties in that order.
+pub fn Grid.patches(self, cover: Cover, parcel: Polygon? = none) -> List<Extent> {
+  var seen = List.filled(@width * @width, false), found = List<Extent>()
+  for y in 0..@width {
+    for x in 0..@width {
+      if @at(x, y) != cover { continue }
+      cells = @walk(x, y, parcel, edit seen)
+      if cells.is_empty() { continue }
+      (xs, ys) = (cells.map(cell => cell.x).sorted(), cells.map(cell => cell.y).sorted())
+      last = cells.size - 1
+      box = Rect { left: xs[0], top: ys[0], right: xs[last] + 1, bottom: ys[last] + 1 }
+      found.push(Extent { cells: cells.size, first: Point { x, y }, box })
+    }
+  }
+
+  found.sorted_by(patch => -patch.cells)
 }

@@ -1,6 +1,6 @@
 import random
 import ./grid { max_side }
-import ./memory_pages { MemoryPages, paint_both }
+import ./memory_pages { MemoryPages, paint_both, tree_of }
 import ./model { Grid, points, scattered_strokes }
 import ./pages { PageChanges, Pages }
 import ./painting
@@ -21,21 +21,6 @@ test "a patch has the cells that a walk from cell to cell finds" (seed: u16, str
     expect around(root, model.side, Point { x, y })
       == Patch { cover: expected.at(x, y), cells: expected.patch_cells(x, y) }
   }
-}
-
-// Builds a square's tree straight from the cells, and gives about half its Quads a page of their
-// own.
-fn tree_of(ground: Grid, square: Square, edit rng: random.Rng) -> Tree {
-  if square.side == 1 { return :leaf(ground.at(square.x, square.y)) }
-  joined = tree.join(square.side, [
-    tree_of(ground, square.quarter(0), edit rng),
-    tree_of(ground, square.quarter(1), edit rng),
-    tree_of(ground, square.quarter(2), edit rng),
-    tree_of(ground, square.quarter(3), edit rng),
-  ])
-  :split(quad) = joined else return joined
-  needs_page = square.side == ground.width or quad.bytes > 60
-  if needs_page or rng.below(2) == 0 { :link(Box.of(pages.save(quad.value))) } else { joined }
 }
 
 // Polygons seldom leave single cells along the map's edges, and speckles nearly always do.
