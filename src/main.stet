@@ -8,17 +8,19 @@ import ./cover { Areas, Cover }
 import ./grid { Point, Rect, Side }
 import ./header { NotAMap }
 import ./journal { DamagedJournal, ForeignJournal, MaybeSaved }
+import ./labels { Extent }
 import ./pages { Damaged, MapFull, PageSize, Pages }
 import ./polygon { Polygon, Ring }
 import ./store { NoMap, OffTheMap, OutsideParcel, Store }
 
 // Keeps a map of land cover in a folder. A point is X,Y, counted in cells from the northwest.
 type Command =
-  | create(map: cli.File, NewMap)                 // make a map that's all one cover
-  | paint(map: cli.File, cover: Cover, Boundary)  // give a polygon this cover
-  | area(map: cli.File, Region)                   // total each cover, in a region or in all
-  | patch(map: cli.File, cell: Point, Limit)      // measure the connected patch around a cell
-  | check(map: cli.File)                          // look for damage, and print the map's size
+  | create(map: cli.File, NewMap)                  // make a map that's all one cover
+  | paint(map: cli.File, cover: Cover, Boundary)   // give a polygon this cover
+  | area(map: cli.File, Region)                    // total each cover, in a region or in all
+  | patch(map: cli.File, cell: Point, Limit)       // measure the connected patch around a cell
+  | patches(map: cli.File, cover: Cover, Listing)  // list a cover's patches, largest first
+  | check(map: cli.File)                           // look for damage, and print the map's size
 
 data NewMap {
   side: Side,                  // cells along each edge, a power of two
@@ -40,6 +42,30 @@ data Limit {
   within: cli.FileOrDash?,  // keep to the parcel whose rings are in this file
 }
 
+data Listing {
+  within: cli.FileOrDash?,  // keep to the parcel whose rings are in this file
+  at_least: Threshold?,     // list only the patches of N cells or more, and sum the rest
+}
+
+data Threshold { cells: Int }
+
+Threshold is Shown {
+  fn text(self) -> Text { "{@cells}" }
+}
+
+Threshold is FromText {
+  misfit = "must be a whole number, 1 or more"
+
+  fn read(text: Str) -> Threshold? {
+    if not text.bytes.all(byte => byte.is_digit()) or text.bytes.all(byte => byte == '0') {
+      return none
+    }
+
+    // No patch reaches the largest Int, so that gives the same list as any number above it.
+    Threshold { cells: text.to_int() else Int.max_value() }
+  }
+}
+
 type Corners = List<Point> where it.size == 0 or it.size == 2, "must be two corners, or none"
 
 Command is cli.Cli
@@ -47,6 +73,7 @@ NewMap is cli.Cli { cover as "--cover" }
 Boundary is cli.Cli { corners as "CORNER", file as "--from FILE" }
 Region is cli.Cli { corners as "CORNERS", within as "--within FILE" }
 Limit is cli.Cli { within as "--within FILE" }
+Listing is cli.Cli { within as "--within FILE", at_least as "--at-least N" }
 
 type BadPolygon = not_a_point(position: Int) | not_closed(ring: Int) | too_few_corners
 
@@ -89,6 +116,8 @@ fn run(command: Command) {
     :paint(map, cover, boundary) => paint(map.path(), read_polygon(boundary), cover)
     :area(map, region) => print_areas(map.path(), region.corners, read_parcel(region.within))
     :patch(map, cell, limit) => print_patch(map.path(), cell, read_parcel(limit.within))
+    :patches(map, cover, listing) =>
+      print_patches(map.path(), cover, read_parcel(listing.within), listing.at_least)
     :check(map) => print_summary(map.path())
   }
 }
@@ -216,6 +245,22 @@ fn print_patch(folder: Path, cell: Point, parcel: Polygon?) {
 
   patch = store.open(folder).patch(cell, parcel)
   Console.print("{patch.cover.name} {patch.cells}")
+}
+
+fn print_patches(folder: Path, cover: Cover, parcel: Polygon?, at_least: Threshold?) {
+  // The map is closed again before anything is printed, so a slow reader can't hold up a paint.
+  patches = store.open(folder).patches(cover, parcel)
+  listed = patches.count(patch => patch.cells >= (at_least?.cells else 1))
+  for Extent { cells, first, box } in patches[..listed] {
+    Console.print("{cells} at {first} box {box.left},{box.top} {box.right},{box.bottom}")
+  }
+
+  if at_least is not none { Console.print("smaller {tally(patches[listed..])}") }
+  Console.print("total {tally(patches)}")
+}
+
+fn tally(patches: [Extent]) -> Text {
+  "{patches.sum(patch => patch.cells)} in {patches.size} {if patches.size == 1 { "patch" } else { "patches" }}"
 }
 
 fn print_summary(folder: Path) {

@@ -7,11 +7,13 @@
 // replaced meanwhile, the command keeps to the one that it locked.
 import io
 import ./audit { Summary }
+import ./census
 import ./cover { Areas, Cover }
 import ./grid { Point, Rect, Side, Square }
 import ./ground { Shelf, count_cells, is_whole, pages_agree_with }
 import ./header { Header, header_bytes }
 import ./journal { Draft, Journal, MaybeSaved }
+import ./labels { Extent }
 import ./pages { Damaged, PageChanges, PageSize, Pages }
 import ./painting
 import ./patch { Patch }
@@ -158,6 +160,14 @@ pub fn Store.patch(self, spot: Point, parcel: Polygon?) -> Patch {
   cover = with Pages = self { patch.cover_of(root, @square(), Rect.of_cell(spot)) }
   clipped = @clip(rings, cover)
   with Pages = clipped { patch.around(clipped.root, side, spot) }
+}
+
+pub fn Store.patches(self, cover: Cover, parcel: Polygon?) -> List<Extent> {
+  Header { side, root, .. } = @header
+  rings = parcel else return with Pages = self { census.patches(root, side, cover) }
+  @check_corners(rings)
+  clipped = @clip(rings, cover)
+  with Pages = clipped { census.patches(clipped.root, side, cover) }
 }
 
 pub fn Store.audit(self) -> Summary {
