@@ -6,7 +6,13 @@ import server/scenarios {
   remove_file, run_command, set_disk_fault, write_file,
 }
 
-fn with_tool(scene: fn()) { scenarios.run(main, autostart: false, scene) }
+// Every test has the parcel `field`, which has a hole, and fits on a map of 64 cells a side.
+fn with_tool(scene: fn()) {
+  scenarios.run(main, autostart: false, () => {
+    write_file("field", "3,1 64,4 50,61 1,40 3,1\n\n20,9 30,9 25,35 20,9\n")
+    scene()
+  })
+}
 
 // Runs a command that has to succeed, and returns what it prints.
 fn output(arguments: Str) -> Text {
@@ -315,7 +321,16 @@ fn make_busy_map() {
   _ = output("paint m wetland 0,31 64,31 64,64 0,64")
 }
 
-const queries: List<Text> = ["area m", "area m 3,3 61,45", "patch m 63,0", "check m"]
+const queries: List<Text> = [
+  "area m",
+  "area m 3,3 61,45",
+  "area m --within field",
+  "patch m 63,0",
+  "patch m 60,5 --within field",
+  "patches m meadow",
+  "patches m woodland --within field",
+  "check m",
+]
 
 // Polygons that make the file grow, rewrite one path of it, and free every page.
 table Edit | arguments: Str {
@@ -501,7 +516,14 @@ test "queries never write, whatever was left behind" with scenarios {
 }
 
 test "two commands at once act as if one ran after the other" with scenarios {
-  other = each("paint m woodland 64,0 64,64 7,40", "area m 3,3 61,45", "patch m 63,0")
+  other = each(
+    "paint m woodland 64,0 64,64 7,40",
+    "area m 3,3 61,45",
+    "area m --within field",
+    "patch m 63,0",
+    "patch m 60,5 --within field",
+    "patches m woodland --within field",
+  )
   paints_first = each(true, false)
   with_tool(() => {
     make_busy_map()
@@ -1020,6 +1042,49 @@ test "any parcel's list is the model's, and agrees with its areas and patches" (
         expect output("patch m {patch.first} --within parcel") == "{cover.name} {patch.cells}\n"
       }
     }
+  })
+}
+
+test "painting outside a parcel changes no answer about it" (seed: u16) with scenarios {
+  parcel = scattered_parcel(seed)
+  spot = Point { x: seed % model.side, y: seed / 2 % model.side }
+  commands: List<Text> =
+    Cover.all.map(cover => "patches m {cover.name}") + ["area m", "patch m {spot}"]
+  with_tool(() => {
+    _ = make_scattered_map(seed)
+    write_rings("parcel", parcel)
+    write_rings("outside", parcel + [model.points([(0, 0), (128, 0), (128, 128), (0, 128)])])
+    before = commands.map(command => run_command("{command} --within parcel"))
+    _ = output("paint m {Cover.all[seed % 4].name} --from outside")
+    expect commands.map(command => run_command("{command} --within parcel")) == before
+  })
+}
+
+test "a parcel's queries don't read the pages of other ground, so damage there doesn't stop them"
+    with scenarios {
+  commands: List<Text> = ["area m", "patch m 5,5", "patches m scrub"]
+  with_tool(() => {
+    _ = output("create m --side 1024 --page-size 256")
+    _ = output("paint m scrub 0,0 30,2 3,29")
+    _ = output("paint m scrub 40,0 1024,9 50,500 1000,1024 0,999")
+    write_file("parcel", "1,1 31,3 20,31 1,20 1,1")
+    answers = commands.map(command => CommandResult { stdout: output("{command} --within parcel") })
+    sound = pages_file()
+    var refusals = 0
+    for at in 256..sound.size by 256 {
+      var damaged = copy sound
+      damaged[at] ^= 1
+      write_file("m/pages", damaged)
+      results = commands.map(command => run_command("{command} --within parcel"))
+      if results == answers { continue }
+      refusals += 1
+      for index, result in results {
+        expect result == answers[index]
+          or result == failure(1, "the map is damaged: page {at / 256} has the wrong checksum")
+      }
+    }
+
+    expect 1 <= refusals <= 5 and sound.size > 50 * 256
   })
 }
 
