@@ -14,13 +14,21 @@ def run(*arguments, given=None):
     return subprocess.check_output(command, input=given, text=True)
 
 
-def numbers(*arguments):
-    return {name: int(count) for name, count in map(str.split, run(*arguments).splitlines())}
+def numbers(*arguments, given=None):
+    lines = run(*arguments, given=given).splitlines()
+    return {name: int(count) for name, count in map(str.split, lines)}
+
+
+def text_of(*rings):
+    return "\n\n".join(" ".join(f"{x},{y}" for x, y in ring + ring[:1]) for ring in rings)
 
 
 def paint(cover, *rings):
-    text = "\n\n".join(" ".join(f"{x},{y}" for x, y in ring + ring[:1]) for ring in rings)
-    return int(run("paint", "m", cover, "--from", "-", given=text).split()[0])
+    return int(run("paint", "m", cover, "--from", "-", given=text_of(*rings)).split()[0])
+
+
+def patches(*arguments, given=None):
+    return run("patches", "m", *arguments, given=given).splitlines()
 
 
 def expect(actual, expected):
@@ -50,6 +58,25 @@ expect(numbers("area", "m", f"1,{near}", f"{SIDE},{near + 1000}")["scrub"], 1000
 expect(numbers("patch", "m", f"{SIDE - 1},{SIDE - 1}"), {"scrub": triangle})
 expect(numbers("patch", "m", "0,0"), {"wetland": staircase})
 expect(numbers("patch", "m", "5,0"), {"meadow": meadow})
+expect(patches("scrub")[0], f"{triangle} at {SIDE - 1},{near} box {near},{near} {SIDE},{SIDE}")
+expect(patches("meadow"), [f"{meadow} at 3,0 box 0,0 {SIDE},{SIDE}", f"total {meadow} in 1 patch"])
+
+# A parcel in the far corner, of k cells a side, whose diagonal is the triangle's edge.
+k = 300_001
+(west, north), (east, south) = (near + 7, SIDE - 7 - k), (near + 7 + k, SIDE - 7)
+parcel = text_of([(west, north), (east, north), (east, south), (west, south)])
+above, below = k * (k - 1) // 2, k * (k + 1) // 2
+totals = dict(meadow=above, woodland=0, wetland=0, scrub=below, total=k * k)
+expect(numbers("area", "m", "--within", "-", given=parcel), totals)
+expect(numbers("patch", "m", f"{west},{north}", "--within", "-", given=parcel), {"meadow": above})
+expect(
+    patches("scrub", "--within", "-", given=parcel)[0],
+    f"{below} at {east - 1},{north} box {west},{north} {east},{south}",
+)
+
+# A parcel's edge costs nothing where it crosses ground that has none of the cover.
+half = text_of([(0, 0), (SIDE - 1, 0), (0, SIDE - 1)])
+expect(patches("wetland", "--within", "-", given=half)[-1], f"total {staircase} in 1 patch")
 
 pages = numbers("check", "m")["tree-pages"]
 assert pages > 1000, pages
@@ -63,3 +90,9 @@ wood = SIDE * SIDE - 6 * len(ponds)
 expect(paint("woodland", *ponds, [(0, 0), (SIDE, 0), (SIDE, SIDE), (0, SIDE)]), wood)
 expect(numbers("patch", "m", "0,0"), {"woodland": wood})
 expect(numbers("patch", "m", "8,8"), {"meadow": 6})
+listed = [f"6 at {x},{y} box {x},{y} {x + 2},{y + 3}" for y, x in spots]
+total = f"{6 * len(ponds)} in {len(ponds)} patches"
+expect(patches("meadow"), listed + [f"total {total}"])
+expect(patches("meadow", "--at-least", 7), [f"smaller {total}", f"total {total}"])
+parcel = text_of(*ponds[::2])
+expect(patches("meadow", "--within", "-", given=parcel)[-1], "total 270000 in 45000 patches")
