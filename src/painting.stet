@@ -107,6 +107,17 @@ fn paint_square(take node: Tree, outline: Outline, cover: Cover) -> Tree {
 pub fn clip(take root: Tree, side: Side, parcel: Polygon, cover: Cover) -> Tree {
   proved require root.fits(side)
   claim if succeeds { result.fits(side) and result is not :split(_) }
+  claim every shelf: Shelf {
+    if succeeds and pages_agree_with(shelf) and is_whole(shelf, old root, side) {
+      whole = Square { x: 0, y: 0, side }
+      is_whole(shelf, result, side) and every x: Int, y: Int {
+        if whole.rect().has(x, y) {
+          (cover_at(shelf, result, whole, x, y) == cover)
+            == (is_inside(parcel, x, y) and cover_at(shelf, old root, whole, x, y) == cover)
+        }
+      }
+    }
+  }
 
   clipped = clip_square(root, Outline.of(parcel, Square { x: 0, y: 0, side }), cover)
   if clipped is :split(_) { saved(clipped, side) } else { clipped }
@@ -115,6 +126,19 @@ pub fn clip(take root: Tree, side: Side, parcel: Polygon, cover: Cover) -> Tree 
 fn clip_square(take node: Tree, outline: Outline, cover: Cover) -> Tree {
   proved require node.fits(outline.square.side)
   claim if succeeds { result.fits(outline.square.side) }
+  claim every shelf: Shelf {
+    if succeeds and pages_agree_with(shelf) {
+      is_clipped(shelf, old node, result, outline.square, outline, cover)
+    }
+  }
+
+  prove every shelf: Shelf, x: Int, y: Int {
+    if is_whole(shelf, node, outline.square.side) and node.plainly_lacks(cover) {
+      cover_at(shelf, node, outline.square, x, y) != cover
+    }
+  } by {
+    ground.no_area_means_no_cell(shelf, node, outline.square, cover, x, y)
+  }
 
   blank = Tree.leaf(if cover is :meadow { :woodland } else { :meadow })
   if node.plainly_lacks(cover) { return blank }
@@ -124,8 +148,17 @@ fn clip_square(take node: Tree, outline: Outline, cover: Cover) -> Tree {
     :partly => {
       square = outline.square
       var quarters = open(node, square)
+      spec opened = quarters
       for at in 0..4 {
         invariant quarters_fit(quarters, square)
+        invariant every later in at..4 { quarters[later] == opened[later] }
+        invariant every shelf: Shelf {
+          if pages_agree_with(shelf) {
+            is_quartered(shelf, old node, opened, square) and every done in 0..at {
+              is_clipped(shelf, opened[done], quarters[done], square.quarter(done), outline, cover)
+            }
+          }
+        }
 
         whole = replace(edit quarters[at], :leaf(cover))
         quarters[at] = clip_square(whole, outline.within(square.quarter(at)), cover)

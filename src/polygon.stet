@@ -74,10 +74,14 @@ pub spec fn Outline.has(self, x: Int, y: Int) -> Bool {
     == 1
 }
 
+pub spec fn Outline.is_settled_if_cell(self) -> Bool {
+  if @square.side == 1 { @edges.is_empty() and @flips.is_empty() }
+}
+
 pub type Coverage = outside | partly | inside
 
 pub fn Outline.of(polygon: Polygon, square: Square) -> Outline {
-  claim result.square == square
+  claim result.square == square and result.is_settled_if_cell()
   claim every x: Int, y: Int {
     if square.rect().has(x, y) { result.has(x, y) == is_inside(polygon, x, y) }
   }
@@ -96,6 +100,7 @@ pub fn Outline.of(polygon: Polygon, square: Square) -> Outline {
 
 pub fn has_cell(polygon: Polygon, cell: Point) -> Bool {
   require cell.x < max_side and cell.y < max_side
+  claim result == is_inside(polygon, cell.x, cell.y)
 
   Outline.of(polygon, Square { x: cell.x, y: cell.y, side: 1 }).coverage() is :inside
 }
@@ -120,13 +125,14 @@ pub fn Outline.coverage(self) -> Coverage {
 
 // The outline for a part of this one's square.
 pub fn Outline.within(self, square: Square) -> Outline {
-  claim result.square == square
+  claim result.square == square and result.is_settled_if_cell()
   claim every x: Int, y: Int {
     if square.rect().has(x, y) { result.has(x, y) == @has(x, y) }
   }
 
   var part = Outline { square, starts_inside: @starts_inside }
   for at, row in @flips {
+    invariant part.is_settled_if_cell()
     invariant every x: Int, y: Int {
       if square.rect().has(x, y) {
         part.has(x, y) == ((Int(@starts_inside) + @flips[..at].count(flip => flip <= y)) % 2 == 1)
@@ -137,6 +143,7 @@ pub fn Outline.within(self, square: Square) -> Outline {
   }
 
   for at, edge in @edges {
+    invariant part.is_settled_if_cell()
     invariant every x: Int, y: Int {
       if square.rect().has(x, y) {
         part.has(x, y)
@@ -156,6 +163,7 @@ pub fn Outline.within(self, square: Square) -> Outline {
 
 fn Outline.flip_from(edit self, row: Line) {
   claim @square == old @square
+  claim if (old self).is_settled_if_cell() { @is_settled_if_cell() }
   claim every x: Int, y: Int {
     if @square.rect().has(x, y) { @has(x, y) == ((old self).has(x, y) != (row <= y)) }
   }
@@ -169,6 +177,7 @@ fn Outline.flip_from(edit self, row: Line) {
 
 fn Outline.add(edit self, edge: Edge) {
   claim @square == old @square
+  claim if (old self).is_settled_if_cell() { @is_settled_if_cell() }
   claim every x: Int, y: Int {
     if @square.rect().has(x, y) { @has(x, y) == ((old self).has(x, y) != edge.crosses(x, y)) }
   }

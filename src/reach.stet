@@ -3,10 +3,15 @@
 import ./cover { Cover }
 import ./grid { Point, Side, Square }
 import ./ground { Shelf }
+import ./polygon { Polygon, is_inside }
 import ./tree { Tree }
 
-// A map, and the cell whose patch is wanted.
-pub spec data Search { shelf: Shelf, root: Tree, side: Side, spot: Point }
+// A map, the cell whose patch is wanted, and any parcel that it has to keep to.
+pub spec data Search { shelf: Shelf, root: Tree, side: Side, spot: Point, parcel: Polygon? = none }
+
+pub spec fn is_within(parcel: Polygon?, x: Int, y: Int) -> Bool {
+  if parcel is some(rings) { is_inside(rings, x, y) } else { true }
+}
 
 pub spec data Steps { count: Int }
 
@@ -16,13 +21,16 @@ pub spec fn Search.cover_at(self, x: Int, y: Int) -> Cover? {
   ground.cover_at(@shelf, @root, @whole(), x, y)
 }
 
-// The cell is on the map, and has the spot's cover.
+// The cell is on the map and in the parcel, and has the spot's cover.
 pub spec fn Search.matches(self, x: Int, y: Int) -> Bool {
-  0 <= x < @side and 0 <= y < @side and @cover_at(x, y) == @cover_at(@spot.x, @spot.y)
+  0 <= x < @side
+    and 0 <= y < @side
+    and is_within(@parcel, x, y)
+    and @cover_at(x, y) == @cover_at(@spot.x, @spot.y)
 }
 
 // A walk of at most this many steps leads from the spot to the cell. Each step crosses a side that
-// two cells share, and none leaves the spot's cover.
+// two cells share, and none leaves the spot's cover or the parcel.
 pub spec fn Search.reaches_in(self, steps: Int, x: Int, y: Int) -> Bool {
   decreases steps
 
@@ -54,7 +62,7 @@ proof fn walk_reaches(search: Search, steps: Steps, x: Int, y: Int) {
 }
 
 pub proof fn spot_is_reached(search: Search) {
-  require search.spot.x < search.side, search.spot.y < search.side
+  require search.matches(search.spot.x, search.spot.y)
   claim search.reaches(search.spot.x, search.spot.y)
 }
 
@@ -70,5 +78,35 @@ pub proof fn one_step_on(search: Search, from_x: Int, from_y: Int, x: Int, y: In
     }
   } by {
     walk_reaches(search, Steps { count: steps.count + 1 }, x, y)
+  }
+}
+
+// A patch only depends on which cells match. So the ground outside a parcel can't change it.
+pub proof fn same_cells_same_patch(a: Search, b: Search) {
+  require a.side == b.side, a.spot == b.spot
+  require every x: Int, y: Int { a.matches(x, y) == b.matches(x, y) }
+  claim a.patch_cells() == b.patch_cells()
+
+  prove every x: Int, y: Int, steps: Steps {
+    a.reaches_in(steps.count, x, y) == b.reaches_in(steps.count, x, y)
+  } by {
+    same_cells_same_walks(a, b, steps.count, x, y)
+  }
+
+  prove every x: Int, y: Int { a.reaches(x, y) == b.reaches(x, y) }
+  prove every y in 0..a.side { a.patch_cells_in_row(y) == b.patch_cells_in_row(y) }
+}
+
+proof fn same_cells_same_walks(a: Search, b: Search, steps: Int, x: Int, y: Int) {
+  require a.spot == b.spot
+  require every i: Int, j: Int { a.matches(i, j) == b.matches(i, j) }
+  decreases steps
+  claim a.reaches_in(steps, x, y) == b.reaches_in(steps, x, y)
+
+  if steps > 0 and a.matches(x, y) {
+    same_cells_same_walks(a, b, steps - 1, x - 1, y)
+    same_cells_same_walks(a, b, steps - 1, x + 1, y)
+    same_cells_same_walks(a, b, steps - 1, x, y - 1)
+    same_cells_same_walks(a, b, steps - 1, x, y + 1)
   }
 }

@@ -18,7 +18,7 @@ import ./pages { Damaged, PageChanges, PageSize, Pages }
 import ./painting
 import ./patch { Patch }
 import ./polygon { Outline, Polygon }
-import ./reach { Search }
+import ./reach { Search, is_within }
 import ./scratch { Scratch }
 import ./survey
 import ./transaction { Transaction }
@@ -141,12 +141,15 @@ pub fn Store.parcel_areas(self, parcel: Polygon) -> Areas {
 }
 
 pub fn Store.patch(self, spot: Point, parcel: Polygon?) -> Patch {
-  claim (fails OffTheMap(_)) == (spot.x >= @header.side or spot.y >= @header.side)
+  spec is_off_map =
+    spot.x >= @header.side or spot.y >= @header.side or runs_off_map(parcel, @header.side)
+  claim (fails OffTheMap(_)) == is_off_map
+  claim (fails OutsideParcel(_)) == (not is_off_map and not is_within(parcel, spot.x, spot.y))
 
-  // The answer is the patch around this cell of this map.
+  // The answer is the patch around this cell of this map, within any parcel.
   claim every shelf: Shelf {
     if succeeds and @is_read_from(shelf) {
-      search = Search { shelf, root: @header.root, side: @header.side, spot }
+      search = Search { shelf, root: @header.root, side: @header.side, spot, parcel }
       result.cover == search.cover_at(spot.x, spot.y) and result.cells == search.patch_cells()
     }
   }
@@ -159,6 +162,18 @@ pub fn Store.patch(self, spot: Point, parcel: Polygon?) -> Patch {
 
   cover = with Pages = self { patch.cover_of(root, @square(), Rect.of_cell(spot)) }
   clipped = @clip(rings, cover)
+  prove every shelf: Shelf {
+    if @is_read_from(shelf) {
+      Search { shelf, root: clipped.root, side, spot }.patch_cells()
+        == Search { shelf, root, side, spot, parcel }.patch_cells()
+    }
+  } by {
+    reach.same_cells_same_patch(
+      Search { shelf, root: clipped.root, side, spot },
+      Search { shelf, root, side, spot, parcel },
+    )
+  }
+
   with Pages = clipped { patch.around(clipped.root, side, spot) }
 }
 
@@ -180,7 +195,13 @@ spec fn is_on_map(polygon: Polygon, side: Int) -> Bool {
   }
 }
 
+spec fn runs_off_map(parcel: Polygon?, side: Int) -> Bool {
+  parcel is some(rings) and not is_on_map(rings, side)
+}
+
 fn Store.check_corners(self, polygon: Polygon) {
+  claim fails == not is_on_map(polygon, @header.side)
+
   for ring in polygon {
     for corner in ring { @check_corner(corner) }
   }

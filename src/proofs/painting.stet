@@ -22,6 +22,24 @@ spec fn is_painted(
     }
 }
 
+spec fn is_clipped(
+  shelf: Shelf,
+  before: Tree,
+  after: Tree,
+  square: Square,
+  outline: Outline,
+  cover: Cover,
+) -> Bool {
+  if is_whole(shelf, before, square.side) {
+    is_whole(shelf, after, square.side) and every x: Int, y: Int {
+      if square.rect().has(x, y) {
+        (cover_at(shelf, after, square, x, y) == cover)
+          == (outline.has(x, y) and cover_at(shelf, before, square, x, y) == cover)
+      }
+    }
+  }
+}
+
 // Whether the four trees are the node's quarters, as far as any cell or query can tell.
 spec fn is_quartered(shelf: Shelf, node: Tree, quarters: Quarters, square: Square) -> Bool {
   square.side > 1

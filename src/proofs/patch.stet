@@ -45,6 +45,7 @@ spec fn is_counted(search: Search, leaves: [Rect], cells: Int) -> Bool {
 
 spec fn Flood.is_sound(self, search: Search) -> Bool {
   @map_side == search.side
+    and search.parcel is none
     and search.cover_at(search.spot.x, search.spot.y) == @cover
     and @marks.is_sound(search.shelf)
     and is_counted(search, @marks.leaves, @cells)
