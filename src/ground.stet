@@ -3,7 +3,7 @@
 //
 // A proof can't know what a disk holds. So those claims are about any Shelf that agrees with the
 // pages that were loaded and saved, and hold as long as a page reads back as it was written.
-part proofs/counting
+part proofs/cells, proofs/counting
 
 import ./cover { Cover }
 import ./grid { Rect, Square }
@@ -86,6 +86,15 @@ spec fn is_counted(
   rect.left <= x < rect.right
     and rect.top <= y < rect.bottom
     and cover_at(shelf, node, square, x, y) == cover
+}
+
+// Counts, one by one, the square's cells that pass a test.
+pub spec fn count_where(square: Square, has: fn(Int, Int) -> Bool) -> Int {
+  range_list(square.y, square.y + square.side).sum(y => count_row_where(square, has, y))
+}
+
+spec fn count_row_where(square: Square, has: fn(Int, Int) -> Bool, y: Int) -> Int {
+  range_list(square.x, square.x + square.side).count(x => has(x, y))
 }
 
 pub spec fn cells_in_both(a: Rect, b: Rect) -> Int { columns_in_both(a, b) * rows_in_both(a, b) }

@@ -10,7 +10,7 @@ import ./grid { Point, Side, Square }
 import ./ground { Shelf, cover_at, is_whole, pages_agree_with }
 import ./pages { PageChanges }
 import ./polygon { Outline, Polygon, Ring, is_inside }
-import ./tree { Link, Quad, Quarters, Tree }
+import ./tree { Link, Quad, Quarters, Tree, quarters_fit }
 
 // Returns the map's new root, which is a leaf or a Link.
 pub fn paint(take root: Tree, side: Side, polygon: Polygon, cover: Cover) -> Tree {

@@ -13,6 +13,22 @@ pub spec fn is_within(parcel: Polygon?, x: Int, y: Int) -> Bool {
   if parcel is some(rings) { is_inside(rings, x, y) } else { true }
 }
 
+// The cells of one cover, in a parcel or else on the whole map.
+pub spec data Land { shelf: Shelf, root: Tree, side: Side, cover: Cover, parcel: Polygon? }
+
+pub spec fn Land.whole(self) -> Square { Square { x: 0, y: 0, side: @side } }
+
+pub spec fn Land.has(self, x: Int, y: Int) -> Bool {
+  0 <= x < @side
+    and 0 <= y < @side
+    and is_within(@parcel, x, y)
+    and ground.cover_at(@shelf, @root, @whole(), x, y) == @cover
+}
+
+pub spec fn Land.cells_in(self, square: Square) -> Int {
+  ground.count_where(square, (x, y) => @has(x, y))
+}
+
 pub spec data Steps { count: Int }
 
 pub spec fn Search.whole(self) -> Square { Square { x: 0, y: 0, side: @side } }

@@ -17,8 +17,8 @@ import ./labels { Extent }
 import ./pages { Damaged, PageChanges, PageSize, Pages }
 import ./painting
 import ./patch { Patch }
-import ./polygon { Outline, Polygon }
-import ./reach { Search, is_within }
+import ./polygon { Polygon }
+import ./reach { Land, Search, is_within }
 import ./scratch { Scratch }
 import ./survey
 import ./transaction { Transaction }
@@ -117,6 +117,10 @@ spec fn Store.is_read_from(self, shelf: Shelf) -> Bool {
   pages_agree_with(shelf) and is_whole(shelf, @header.root, @header.side)
 }
 
+spec fn Store.land(self, shelf: Shelf, cover: Cover, parcel: Polygon?) -> Land {
+  Land { shelf, root: @header.root, side: @header.side, cover, parcel }
+}
+
 pub fn Store.areas(self, rect: Rect) -> Areas {
   // A rectangle that runs off the map is refused, and no other is taken for one.
   claim (fails OffTheMap(_)) == not @square().rect().encloses(rect)
@@ -134,10 +138,21 @@ pub fn Store.areas(self, rect: Rect) -> Areas {
 }
 
 pub fn Store.parcel_areas(self, parcel: Polygon) -> Areas {
-  @check_corners(parcel)
-  with Pages = self {
-    survey.areas_within(@header.root, Outline.of(parcel, @square()))
+  claim (fails OffTheMap(_)) == not is_on_map(parcel, @header.side)
+
+  // The areas add up to the parcel's cells, and each is an exact count of those with its cover.
+  claim if succeeds {
+    result.total() == survey.cells_inside(parcel, Square { x: 0, y: 0, side: @header.side })
   }
+
+  claim every shelf: Shelf, cover: Cover {
+    if succeeds and @is_read_from(shelf) {
+      result.of(cover) == @land(shelf, cover, parcel).cells_in(@square())
+    }
+  }
+
+  @check_corners(parcel)
+  with Pages = self { survey.areas_within(@header.root, @header.side, parcel) }
 }
 
 pub fn Store.patch(self, spot: Point, parcel: Polygon?) -> Patch {

@@ -35,7 +35,7 @@ test "the whole map's areas need no page, and a cell's only those above it" {
 test "any parcel has the model's areas" (seed: u16) {
   (root, expected) = paint_both(scattered_strokes(seed, seed % 5))
   parcel = scattered_parcel(seed)
-  areas = areas_within(root, Outline.of(parcel, whole))
+  areas = areas_within(root, model.side, parcel)
   for cover in Cover.all {
     expect areas.of(cover) == expected.count_within(cover, parcel)
   }
@@ -44,15 +44,14 @@ test "any parcel has the model's areas" (seed: u16) {
 test "parcels that share an edge share no cell, and leave none out" (a: Spot, b: Spot) {
   (root, _) = paint_both(scattered_strokes(3, 2))
   border: List<(Int, Int)> = [(a.x, 0), (a.x, a.y), (b.x, b.y), (b.x, 128)]
-  west = areas_within(root, Outline.of([points(border + [(0, 128), (0, 0)])], whole))
-  east = areas_within(root, Outline.of([points(border + [(128, 128), (128, 0)])], whole))
+  west = areas_within(root, model.side, [points(border + [(0, 128), (0, 0)])])
+  east = areas_within(root, model.side, [points(border + [(128, 128), (128, 0)])])
   expect west.plus(east) == root.areas(128)
 }
 
 test "a small parcel needs only the pages above it" {
   (root, _) = paint_both(scattered_strokes(3, 12))
   reads = Pages.read.calls.size
-  expect areas_within(root, Outline.of([points([(68, 68), (72, 68), (72, 72)])], whole)).total()
-    == 10
+  expect areas_within(root, model.side, [points([(68, 68), (72, 68), (72, 72)])]).total() == 10
   expect Pages.read.calls.size - reads <= 3 and Pages.used.size > 10
 }

@@ -1,6 +1,6 @@
 // The part of the quadtree that's in memory. A subtree that's on another page appears as a Link.
 import ./cover { Areas, Cover }
-import ./grid { Quarter, Side }
+import ./grid { Quarter, Side, Square }
 
 // What a Quad and a Link take on a page. A leaf is part of its Quad, and takes nothing more.
 pub const quad_bytes = 2
@@ -50,6 +50,10 @@ pub spec fn Tree.fits(self, side: Int) -> Bool {
     :split(quad) => quad.side == side
     :link(link) => link.side == side
   }
+}
+
+pub spec fn quarters_fit(quarters: Quarters, square: Square) -> Bool {
+  every at in 0..4 { quarters[at].fits(square.side / 2) }
 }
 
 // Makes one square from its quarters, and merges them if they're all the same cover.

@@ -1,10 +1,6 @@
 // What each step of painting guarantees to the next.
 part of painting
 
-spec fn quarters_fit(quarters: Quarters, square: Square) -> Bool {
-  every at in 0..4 { quarters[at].fits(square.side / 2) }
-}
-
 spec fn is_painted(
   shelf: Shelf,
   before: Tree,
