@@ -46,6 +46,9 @@ pub fn Rect.cells(self) -> Int { (@right - @left) * (@bottom - @top) }
 
 pub fn Rect.has(self, x: Int, y: Int) -> Bool { @left <= x < @right and @top <= y < @bottom }
 
+// The same, for a proof's numbers, which have no limit.
+pub spec fn Rect.holds(self, x: Int, y: Int) -> Bool { @left <= x < @right and @top <= y < @bottom }
+
 pub fn Rect.encloses(self, other: Rect) -> Bool {
   @left <= other.left and other.right <= @right and @top <= other.top and other.bottom <= @bottom
 }

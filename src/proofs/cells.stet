@@ -91,3 +91,18 @@ pub proof fn count_cover(
     count_row_where(square, has, y) == count_in_row(shelf, node, square, square.rect(), cover, y)
   }
 }
+
+pub proof fn count_both(
+  square: Square,
+  a: fn(Int, Int) -> Bool,
+  b: fn(Int, Int) -> Bool,
+  both: fn(Int, Int) -> Bool,
+) {
+  require every x: Int, y: Int { Int(both(x, y)) == Int(a(x, y)) + Int(b(x, y)) }
+  claim count_where(square, both) == count_where(square, a) + count_where(square, b)
+
+  prove every y in square.y..square.y + square.side {
+    count_row_where(square, both, y)
+      == count_row_where(square, a, y) + count_row_where(square, b, y)
+  }
+}
