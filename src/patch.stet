@@ -9,7 +9,7 @@ import ./cover { Cover }
 import ./grid { Point, Rect, Side, Square }
 import ./ground { Shelf, cover_at, is_whole, pages_agree_with }
 import ./marks { Marks, has_marks, is_in_any, is_laid_out, root_mark }
-import ./reach { Search }
+import ./reach { Search, is_beside, leaf_is_reached, sides_are_reached }
 import ./survey
 import ./tree { Quad, Tree }
 

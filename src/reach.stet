@@ -1,7 +1,7 @@
 // What a patch is, cell by cell. Nothing here runs: it's what the claims about patches are stated
 // in.
 import ./cover { Cover }
-import ./grid { Point, Side, Square }
+import ./grid { Point, Rect, Side, Square }
 import ./ground { Shelf }
 import ./polygon { Polygon, is_inside }
 import ./tree { Tree }
@@ -27,6 +27,10 @@ pub spec fn Land.has(self, x: Int, y: Int) -> Bool {
 
 pub spec fn Land.cells_in(self, square: Square) -> Int {
   ground.count_where(square, (x, y) => @has(x, y))
+}
+
+pub spec fn Land.search(self, spot: Point) -> Search {
+  Search { shelf: @shelf, root: @root, side: @side, spot, parcel: @parcel }
 }
 
 pub spec data Steps { count: Int }
@@ -94,6 +98,65 @@ pub proof fn one_step_on(search: Search, from_x: Int, from_y: Int, x: Int, y: In
     }
   } by {
     walk_reaches(search, Steps { count: steps.count + 1 }, x, y)
+  }
+}
+
+// A leaf that has the spot's cover, and one cell in the patch, has all of them there.
+pub proof fn leaf_is_reached(search: Search, leaf: Rect, from: Point) {
+  require every x: Int, y: Int {
+    if leaf.has(x, y) { search.matches(x, y) }
+  }
+
+  require leaf.has(from.x, from.y), search.reaches(from.x, from.y)
+  claim every x: Int, y: Int {
+    if leaf.has(x, y) { search.reaches(x, y) }
+  } by {
+    if leaf.has(x, y) { walk_in_leaf(search, leaf, from, x, y) }
+  }
+}
+
+proof fn walk_in_leaf(search: Search, leaf: Rect, from: Point, x: Int, y: Int) {
+  require every a: Int, b: Int {
+    if leaf.has(a, b) { search.matches(a, b) }
+  }
+
+  require leaf.has(from.x, from.y), search.reaches(from.x, from.y), leaf.has(x, y)
+  decreases (x - from.x).abs() + (y - from.y).abs()
+  claim search.reaches(x, y)
+
+  if x != from.x {
+    nearer = if x < from.x { x + 1 } else { x - 1 }
+    walk_in_leaf(search, leaf, from, nearer, y)
+    one_step_on(search, nearer, y, x, y)
+  } else if y != from.y {
+    nearer = if y < from.y { y + 1 } else { y - 1 }
+    walk_in_leaf(search, leaf, from, x, nearer)
+    one_step_on(search, x, nearer, x, y)  // As above, but along a column.
+  }
+}
+
+// The cell is outside the leaf, and shares a side with one of its cells.
+pub spec fn is_beside(leaf: Rect, x: Int, y: Int) -> Bool {
+  (leaf.top <= y < leaf.bottom and (x == leaf.left - 1 or x == leaf.right))
+    or (leaf.left <= x < leaf.right and (y == leaf.top - 1 or y == leaf.bottom))
+}
+
+pub proof fn sides_are_reached(search: Search, leaf: Rect) {
+  require leaf.left < leaf.right, leaf.top < leaf.bottom
+  require every x: Int, y: Int {
+    if leaf.has(x, y) { search.reaches(x, y) }
+  }
+
+  claim every x: Int, y: Int {
+    if is_beside(leaf, x, y) and search.matches(x, y) { search.reaches(x, y) }
+  } by {
+    one_step_on(
+      search,
+      min(max(x, leaf.left), leaf.right - 1),
+      min(max(y, leaf.top), leaf.bottom - 1),
+      x,
+      y,
+    )
   }
 }
 

@@ -193,6 +193,17 @@ pub fn Store.patch(self, spot: Point, parcel: Polygon?) -> Patch {
 }
 
 pub fn Store.patches(self, cover: Cover, parcel: Polygon?) -> List<Extent> {
+  claim (fails OffTheMap(_)) == runs_off_map(parcel, @header.side)
+
+  // Each cell of the cover is in just one of the patches, each of which is as `patch` would find
+  // it, and they add up to the cover's area.
+  claim if succeeds { census.are_in_order(result) }
+  claim every shelf: Shelf {
+    if succeeds and @is_read_from(shelf) {
+      census.are_patches_of(result, @land(shelf, cover, parcel))
+    }
+  }
+
   Header { side, root, .. } = @header
   rings = parcel else return with Pages = self { census.patches(root, side, cover) }
   @check_corners(rings)

@@ -104,65 +104,6 @@ spec fn lead_out(strips: [Rect], first: Size, square: Square) -> Bool {
   every at in first..strips.size { not square.rect().encloses(strips[at]) }
 }
 
-// A leaf that has the spot's cover, and one cell in the patch, has all of them there.
-proof fn leaf_is_reached(search: Search, leaf: Rect, from: Point) {
-  require every x: Int, y: Int {
-    if leaf.has(x, y) { search.matches(x, y) }
-  }
-
-  require leaf.has(from.x, from.y), search.reaches(from.x, from.y)
-  claim every x: Int, y: Int {
-    if leaf.has(x, y) { search.reaches(x, y) }
-  } by {
-    if leaf.has(x, y) { walk_in_leaf(search, leaf, from, x, y) }
-  }
-}
-
-proof fn walk_in_leaf(search: Search, leaf: Rect, from: Point, x: Int, y: Int) {
-  require every a: Int, b: Int {
-    if leaf.has(a, b) { search.matches(a, b) }
-  }
-
-  require leaf.has(from.x, from.y), search.reaches(from.x, from.y), leaf.has(x, y)
-  decreases (x - from.x).abs() + (y - from.y).abs()
-  claim search.reaches(x, y)
-
-  if x != from.x {
-    nearer = if x < from.x { x + 1 } else { x - 1 }
-    walk_in_leaf(search, leaf, from, nearer, y)
-    reach.one_step_on(search, nearer, y, x, y)
-  } else if y != from.y {
-    nearer = if y < from.y { y + 1 } else { y - 1 }
-    walk_in_leaf(search, leaf, from, x, nearer)
-    reach.one_step_on(search, x, nearer, x, y)  // As above, but along a column.
-  }
-}
-
-// The cell is outside the leaf, and shares a side with one of its cells.
-spec fn is_beside(leaf: Rect, x: Int, y: Int) -> Bool {
-  (leaf.top <= y < leaf.bottom and (x == leaf.left - 1 or x == leaf.right))
-    or (leaf.left <= x < leaf.right and (y == leaf.top - 1 or y == leaf.bottom))
-}
-
-proof fn sides_are_reached(search: Search, leaf: Rect) {
-  require leaf.left < leaf.right, leaf.top < leaf.bottom
-  require every x: Int, y: Int {
-    if leaf.has(x, y) { search.reaches(x, y) }
-  }
-
-  claim every x: Int, y: Int {
-    if is_beside(leaf, x, y) and search.matches(x, y) { search.reaches(x, y) }
-  } by {
-    reach.one_step_on(
-      search,
-      min(max(x, leaf.left), leaf.right - 1),
-      min(max(y, leaf.top), leaf.bottom - 1),
-      x,
-      y,
-    )
-  }
-}
-
 proof fn leaf_adds_its_cells(leaves: [Rect], leaf: Rect, side: Int) {
   require leaf.right <= side, leaf.bottom <= side
   require every x: Int, y: Int {
