@@ -4,6 +4,7 @@ import cli
 import io
 import system
 import unicode
+import ./census
 import ./cover { Areas, Cover }
 import ./grid { Point, Rect, Side }
 import ./header { NotAMap }
@@ -91,13 +92,32 @@ claim before report(exit_code, message) {
   }
 }
 
+// There's a parcel just when one was asked for, and each of its rings ends where it began.
+spec fn is_parcel_for(parcel: Polygon?, within: cli.FileOrDash?) -> Bool {
+  rings = parcel else return within is none
+  within is not none and every ring in rings { ring.last() == ring.first() }
+}
+
 fn run(command: Command) {
   claim before store.create(_, _, _, _) { command is :create(_, _) }
   claim before store.paint(_, _, _) { command is :paint(_, _, _) }
 
   // Each command is handed just what was on the command line.
-  claim before print_areas(_, given, _) { command is :area(_, region) and given == region.corners }
-  claim before print_patch(_, given, _) { command is :patch(_, cell, _) and given == cell }
+  claim before print_areas(_, given, parcel) {
+    command is :area(_, region) and given == region.corners and is_parcel_for(parcel, region.within)
+  }
+
+  claim before print_patch(_, given, parcel) {
+    command is :patch(_, cell, limit) and given == cell and is_parcel_for(parcel, limit.within)
+  }
+
+  claim before print_patches(_, given, parcel, at_least) {
+    command is :patches(_, cover, listing)
+      and given == cover
+      and at_least == listing.at_least
+      and is_parcel_for(parcel, listing.within)
+  }
+
   claim before paint(_, drawn, given) {
     command is :paint(_, cover, boundary)
       and given == cover
@@ -212,6 +232,7 @@ fn print_areas(folder: Path, corners: Corners, parcel: Polygon?) {
     last Store.parcel_areas(_, rings) returned areas and print_totals(areas) called
   }
 
+  // The map is closed again before anything is printed, so a slow reader can't hold up a paint.
   areas = measure_areas(store.open(folder), corners, parcel)
   print_totals(areas)
 }
@@ -248,19 +269,41 @@ fn print_patch(folder: Path, cell: Point, parcel: Polygon?) {
 }
 
 fn print_patches(folder: Path, cover: Cover, parcel: Polygon?, at_least: Threshold?) {
+  // It prints the list that was asked for, and nothing before it has all of that.
+  claim before Console.print(_) { Store.patches returned _ }
+  claim if succeeds {
+    last Store.patches(_, cover, parcel) returned found and print_list(found, at_least) called
+  }
+
   // The map is closed again before anything is printed, so a slow reader can't hold up a paint.
   patches = store.open(folder).patches(cover, parcel)
-  listed = patches.count(patch => patch.cells >= (at_least?.cells else 1))
-  for Extent { cells, first, box } in patches[..listed] {
+  print_list(patches, at_least)
+}
+
+fn print_list(patches: [Extent], at_least: Threshold?) {
+  (listed, smaller) = split_at_size(patches, at_least?.cells else 1)
+  for Extent { cells, first, box } in listed {
     Console.print("{cells} at {first} box {box.left},{box.top} {box.right},{box.bottom}")
   }
 
-  if at_least is not none { Console.print("smaller {tally(patches[listed..])}") }
+  if at_least is not none { Console.print("smaller {tally(smaller)}") }
   Console.print("total {tally(patches)}")
 }
 
+fn split_at_size(patches: [Extent], least: Int) -> ([Extent], [Extent]) {
+  claim result.0 + result.1 == patches
+  claim every patch in result.0 { patch.cells >= least }
+  claim if census.are_in_order(patches) {
+    every patch in result.1 { patch.cells < least }
+  }
+
+  at = patches.find_where(patch => patch.cells < least) else patches.size
+  (patches[..at], patches[at..])
+}
+
 fn tally(patches: [Extent]) -> Text {
-  "{patches.sum(patch => patch.cells)} in {patches.size} {if patches.size == 1 { "patch" } else { "patches" }}"
+  noun = if patches.size == 1 { "patch" } else { "patches" }
+  "{patches.sum(patch => patch.cells)} in {patches.size} {noun}"
 }
 
 fn print_summary(folder: Path) {
