@@ -144,7 +144,6 @@ fn Labels.root_of(edit self, label: Size) -> Size {
 
   var at = label
   while @parents[at] != at {
-    invariant identical(self, Labels { ..old self, parents: @parents })
     invariant if (old self).is_forest() { @is_forest() and @root(at) == @root(label) }
 
     @parents[at] = @parents[@parents[at]]

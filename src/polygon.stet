@@ -132,7 +132,6 @@ pub fn Outline.within(self, square: Square) -> Outline {
 
   var part = Outline { square, starts_inside: @starts_inside }
   for at, row in @flips {
-    invariant part.is_settled_if_cell()
     invariant every x: Int, y: Int {
       if square.rect().has(x, y) {
         part.has(x, y) == ((Int(@starts_inside) + @flips[..at].count(flip => flip <= y)) % 2 == 1)
@@ -143,7 +142,6 @@ pub fn Outline.within(self, square: Square) -> Outline {
   }
 
   for at, edge in @edges {
-    invariant part.is_settled_if_cell()
     invariant every x: Int, y: Int {
       if square.rect().has(x, y) {
         part.has(x, y)

@@ -166,6 +166,7 @@ pub proof fn same_cells_same_patch(a: Search, b: Search) {
   require every x: Int, y: Int { a.matches(x, y) == b.matches(x, y) }
   claim a.patch_cells() == b.patch_cells()
 
+  // This is by induction on the length of the walk.
   prove every x: Int, y: Int, steps: Steps {
     a.reaches_in(steps.count, x, y) == b.reaches_in(steps.count, x, y)
   } by {

@@ -19,8 +19,6 @@ pub proof fn count_none(square: Square, has: fn(Int, Int) -> Bool) {
   }
 
   claim count_where(square, has) == 0
-
-  prove every y in square.y..square.y + square.side { count_row_where(square, has, y) == 0 }
 }
 
 pub proof fn count_rect(square: Square, rect: Rect, has: fn(Int, Int) -> Bool) {
@@ -41,7 +39,6 @@ pub proof fn count_rect(square: Square, rect: Rect, has: fn(Int, Int) -> Bool) {
   prove count_where(square, has)
     == range_list(square.y, square.y + square.side)
       .sum(y => if rect.top <= y < rect.bottom { width } else { 0 })
-  prove count_where(square, has) == width * (rect.bottom - rect.top)
 }
 
 pub proof fn count_where_by_quarters(square: Square, has: fn(Int, Int) -> Bool) {

@@ -333,10 +333,6 @@ proof fn labels_are_patches(labels: Labels, land: Land, found: [Extent]) {
 
   prove every x: Int, y: Int {
     if land.has(x, y) { count_patches_with(found, land, x, y) == 1 }
-  } by {
-    if labels.root_at(x, y) is some(root) {
-      prove count_patches_with(found, land, x, y) == labels.count_extents(found, root)
-    }
   }
 }
 

@@ -122,8 +122,6 @@ proof fn each_root_is_listed(labels: Labels, whole: Square) {
 proof fn count_just_one(list: [Extent], at: Int, test: fn(Extent) -> Bool) {
   require 0 <= at < list.size, every other in 0..list.size { test(list[other]) == (other == at) }
   claim list.count(test) == 1
-
-  prove list[..at].count(test) == 0 and list[at + 1..].count(test) == 0
 }
 
 pub proof fn same_cells_same_extent(
@@ -145,9 +143,6 @@ proof fn extent_of_leaf(leaf: Rect, whole: Square, has: fn(Int, Int) -> Bool) {
   claim Extent.of(leaf).measures(whole, has)
 
   ground.count_rect(whole, leaf, has)
-  prove has(leaf.left, leaf.top)
-    and has(leaf.right - 1, leaf.top)
-    and has(leaf.left, leaf.bottom - 1)
 }
 
 proof fn extents_add_up(

@@ -28,8 +28,6 @@ proof fn settled_counts(node: Tree, outline: Outline) {
   } by {
     if is_taken {
       ground.count_rect(square, square.rect(), (x, y) => is_inside(parcel, x, y))
-    } else {
-      ground.count_none(square, (x, y) => is_inside(parcel, x, y))
     }
   }
 
@@ -40,8 +38,6 @@ proof fn settled_counts(node: Tree, outline: Outline) {
   } by {
     if is_taken {
       ground.count_cover(land.shelf, node, square, land.cover, (x, y) => land.has(x, y))
-    } else {
-      ground.count_none(square, (x, y) => land.has(x, y))
     }
   }
 }
