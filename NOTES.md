@@ -21,7 +21,8 @@ There are none.
 11. A parcel is just the cells that painting its rings would cover, and ground outside it never
     changes an answer about it.
 12. Each cell of a cover, in the parcel or else the map, is in exactly one of the patches that
-    `patches` finds. So its total matches `area`, and `patch` at a listed cell gives the listed size.
+    `patches` finds. So its total matches `area`, and `patch` at a listed cell gives the listed
+    size.
 13. A query answers from one state of the map, and prints nothing if it's refused or meets damage.
 14. A query doesn't hold the map while it waits for its parcel, or for its answer to be read.
 

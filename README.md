@@ -50,9 +50,43 @@ file that's cut short, with one limit: if it's cut just where a ring has come ba
 corner, it can't be told from a whole file, and what's left is painted. Corners on the command line
 are one ring, which needn't be closed.
 
+### A parcel's report
+`area`, `patch` and `patches` keep to a parcel if they're given `--within FILE`, or `--within -` for
+standard input. It's read as `--from` is, and the parcel is the cells that painting it would cover.
+
+    $ cat lot
+    100,200 400,200 400,400 100,340 100,200
+    $ ./landcover area preserve --within lot
+    meadow 19145
+    woodland 0
+    wetland 3000
+    scrub 28885
+    total 51030
+    $ ./landcover patches preserve scrub --within lot
+    14950 at 100,200 box 100,200 299,300
+    13935 at 100,310 box 100,310 399,400
+    total 28885 in 2 patches
+    $ ./landcover patches preserve meadow --within lot --at-least 5000
+    15050 at 200,200 box 200,200 400,300
+    smaller 4095 in 1 patch
+    total 19145 in 2 patches
+    $ ./landcover patch preserve 100,200 --within lot
+    scrub 14950
+
+`patches` lists every patch of a cover, in the parcel or else on the whole map. A line has the
+patch's cells, its first cell, which is the westernmost of its northernmost row, and the corners of
+the smallest rectangle that holds it, as `area` takes them. The largest comes first, and ties go by
+first cell: north first, then west. `--at-least N` lists only those of N cells or more, and sums the
+rest as `smaller`. `total` counts them all.
+
+Ground that's only joined by way of the outside is two patches, and `patch` refuses a cell that's
+outside the parcel. `area` takes corners or a parcel, and not both.
+
+### Failures and copies
 It exits with 2 for a mistake in what it was asked, and with 1 if a file can't be read or written or
 the map is damaged. If it can't print its answer, it exits with 101, though a paint is still saved.
-Commands may run at the same time: a paint waits until it has the map to itself.
+Commands may run at the same time: a paint waits until it has the map to itself. A query
+doesn't hold the map while it waits for its parcel, or for its answer to be read.
 
 If the disk fails just as a paint is committed, it exits with 1, and its message ends with `the
 polygon may have been saved, so run the same paint again`. The second run only counts the cells that
@@ -65,25 +99,37 @@ copy by hard links, since a paint changes the file in place.
 ## What's proved
 - Four sibling squares with the same cover are always merged, and a square that's quartered has more
   than one cover. No tree that breaks this can be built, or read from a page.
-- The areas that `area` prints add up to all of the rectangle that was asked for, or the whole map.
-- Provided that the header and each page read back as they were written:
+- The areas that `area` prints add up to all of the rectangle or the parcel that was asked for, or
+  the whole map.
+- Provided that the header and each page read back as they were written, including the pages that a
+  query makes in memory for a parcel's edge:
   - A paint that succeeds commits a header whose tree has the new cover in every cell whose center
     is inside an odd number of its rings, and the old cover in every other cell.
   - The count that `paint` prints is the number of cells that are inside an odd number of its
     rings and had another cover.
-  - Each area that `area` prints is the exact number of cells with that cover in the rectangle,
-    after any number of paints.
+  - Each area that `area` prints is the exact number of cells with that cover in the rectangle or
+    the parcel, after any number of paints.
   - `patch` prints the cell's cover, and the exact number of cells that can be reached from it
-    across shared sides without leaving that cover. That holds whatever its cache keeps or drops.
-- A rectangle, a polygon or a cell that's off the map is refused and never clipped, and none that's
-  on the map is refused as being off it.
-- No ring from a file is painted unless its last corner is its first. Finding the rings in the file,
-  and refusing all of them if one isn't closed, is only tested.
+    across shared sides without leaving that cover or the parcel. That holds whatever its cache
+    keeps or drops.
+  - Each cell of the cover, in the parcel or else the map, is in exactly one of the patches that
+    `patches` finds, and no other cell is in any. Each has the size that `patch` gives at its first
+    cell, and the right first cell and rectangle. Their sizes add up to the area that `area` gives.
+  - A parcel is the cells that painting its rings would cover, and those answers about it are
+    decided by its own cells alone.
+- The patches are sorted largest first, with ties by first cell, and are split at just the size that
+  `--at-least` gives. Nothing is printed until all have been found. Writing out their lines, with
+  the sums for `smaller` and `total`, is only tested.
+- A rectangle, a polygon, a parcel or a cell that's off the map is refused and never clipped, and
+  none that's on the map is refused as being off it. A cell is refused as outside a parcel just when
+  it is, if both are on the map.
+- No ring from a file is painted, or used as a parcel, unless its last corner is its first. Finding
+  the rings in the file, and refusing all of them if one isn't closed, is only tested.
 - A paint only succeeds after its journal has been committed by a durable rename. It doesn't start
   that journal until it has found no earlier one, or has applied the one that it found.
 - Once a paint has tried that rename, any failure that it reports has the exit code 1 and says that
   the polygon may have been saved. No earlier failure is taken for one of those.
-- `area`, `patch` and `check` never change a file, whatever was left in the folder.
+- `area`, `patch`, `patches` and `check` never change a file, whatever was left in the folder.
 - `create` never replaces a file, and makes no map where it finds a journal.
 
 The proofs about answers cover commands that succeed. They don't show that a command ends, or that
@@ -110,7 +156,9 @@ the free list, and makes sure that each page is in just one of them.
 - That a journal is refused beside any file but its own, and that a command keeps to one map if its
   folder is moved or replaced.
 - That no page is lost or used twice, that commands at the same time act as if they took turns, and
-  that queries can't keep a paint waiting for ever.
+  that queries can't keep a paint waiting for ever, or while they wait for a pipe.
+- That a list with no parcel reads no page twice, and that a parcel's queries don't read the rest of
+  the map.
 - That sound requests succeed, reading the command line and a file of rings, the other messages and
   exit codes, and what `check` prints.
 
@@ -122,3 +170,11 @@ A patch that keeps winding back through more pages than are cached is slower. A 
 wide, which crossed a map of 131,072 cells 200 times, took 94 s, and larger pages make that worse.
 A patch that runs along the line between two large squares takes more memory: a stream two cells
 wide, along the middle of a map of 8 million cells on a side, took 33 s and 500 MB.
+
+`patches` takes one pass, however its patches wind. With 1,000 stands on 50,000 by 30,000 cells, it
+listed 1,870 patches of meadow in 0.7 s and 13 MB, with or without a parcel around them. A million
+small patches took 1.4 s and 140 MB, the triangle 3 s and 42 MB, and the stream 2 s and 400 MB.
+
+A parcel costs what its edge does. For a triangle with sides of 9 million cells, `area` took 2 s and
+13 MB, `patches` 5 s and 66 MB, and `patch` 14 s and 120 MB. `patch` and `patches` go along all of
+the edge that crosses their cover, even for a small patch.

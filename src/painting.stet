@@ -1,4 +1,4 @@
-// Paints a polygon in one walk down the tree.
+// Paints a polygon, or clips a map to a parcel, in one walk down the tree.
 //
 // A page that the polygon's edge passes through is loaded and freed on the way down, and its Quad
 // joins its parent's. On the way back up, whatever doesn't fit in a page is cut off and saved. That
