@@ -118,6 +118,15 @@ fn Sweep.visit(edit self, node: Tree, square: Square) {
     ground.no_area_means_no_cell(land.shelf, node, square, @cover, x, y)
   }
 
+  // The proof takes far longer without this.
+  prove every land: Land {
+    if is_tree_of(land, node, square, @cover) and ground.quad_of(land.shelf, node) is some(quad) {
+      is_quad_of(land, quad, square, @cover)
+    }
+  } by {
+    quarters_are_trees(land, node, square, @cover)
+  }
+
   if node.plainly_lacks(@cover) { return @skip(square) }
   match node {
     :leaf(_) => @fill(square)

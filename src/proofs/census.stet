@@ -7,6 +7,11 @@ spec fn is_quad_of(land: Land, quad: Quad, square: Square, cover: Cover) -> Bool
   }
 }
 
+proof fn quarters_are_trees(land: Land, node: Tree, square: Square, cover: Cover) {
+  require is_tree_of(land, node, square, cover)
+  claim if ground.quad_of(land.shelf, node) is some(quad) { is_quad_of(land, quad, square, cover) }
+}
+
 // Whether the square is on the map, and all land, or else has none.
 spec fn is_all(land: Land, square: Square, is_land: Bool) -> Bool {
   land.whole().rect().encloses(square.rect()) and every x: Int, y: Int {
