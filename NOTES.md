@@ -1,13 +1,16 @@
 # Notes
 
 ## Open questions
-There are none.
+- Do funders need the hectares to add up? The spec's areas add up, and so do the ticket's examples,
+  but figures that are each rounded in the usual way can't always: four covers of 0.125 ha are
+  `0.13` each, and `0.50` in all. For now no figure is adjusted, and the total is the true one,
+  rounded. The cell counts behind them still add up exactly.
 
 ## Rules that must always hold
 1. A paint changes just the cells that are inside an odd number of its rings.
 2. Four sibling squares with the same cover are always merged.
 3. Areas are exact cell counts, and add up to the rectangle or the parcel that was asked for, or the
-   whole map.
+   whole map. Hectares are worked out from those counts.
 4. A patch is all the cells that can be reached from the spot without leaving its cover, or the
    parcel if there is one.
 5. A kill, a power cut or a full disk leaves a polygon complete or absent, and a polygon that was
@@ -25,6 +28,7 @@ There are none.
     size.
 13. A query answers from one state of the map, and prints nothing if it's refused or meets damage.
 14. A query doesn't hold the map while it waits for its parcel, or for its answer to be read.
+15. No figure in hectares is off by as much as 0.01, whatever the sizes of the map and its cells.
 
 ## Other rules
 - A new map is all one cover: meadow, unless its maker chooses another.
@@ -39,6 +43,9 @@ There are none.
 - A parcel is read before the map is opened, so a mistake in its file is reported first. A corner
   that's off the map is reported before a cell that's off the map or outside the parcel.
 - `--at-least` takes only digits, as a corner does, but any number of them.
+- `--cell-cm` may have leading zeros. A mistake in it is reported before the parcel or the map is
+  read.
+- A cover with less than 0.005 hectare is `0.00 ha`, like one with no cells.
 - `create` never replaces a map, and refuses a folder that still has a journal.
 - The file doesn't shrink. Freed pages stay in it until a later paint needs them.
 - A paint needs room for a second copy of the pages that it writes, until it ends.
