@@ -136,3 +136,29 @@ pub fn Grid.patches(self, cover: Cover, parcel: Polygon? = none) -> List<Extent>
 
   found.sorted_by(patch => -patch.cells)
 }
+
+// Works as on paper, a digit at a time. A hectare is 10^8 square centimeters, so the point goes
+// eight digits from the end, and the third digit after it decides the rounding.
+pub fn hectares(cells: Int, cell_cm: Int) -> Text {
+  var digits = cells.zero_pad(30).bytes.map(digit => Int(digit - '0')), carry = 0
+  for at in reverse 0..digits.size {
+    product = digits[at] * cell_cm * cell_cm + carry
+    digits[at] = product % 10
+    carry = product / 10
+  }
+
+  point = digits.size - 8
+  if digits[point + 2] >= 5 {
+    var at = point + 1
+    while digits[at] == 9 {
+      digits[at] = 0
+      at -= 1
+    }
+
+    digits[at] += 1
+  }
+
+  first = digits[..point].find_where(digit => digit != 0) else (point - 1)
+  whole = digits[first..point].map(digit => "{digit}").join("")
+  "{whole}.{digits[point]}{digits[point + 1]}"
+}
