@@ -5,6 +5,18 @@ type Centimeters = Int where 1 <= it <= 10_000
 // The length of one cell's side.
 pub data CellSize { cm: Centimeters }
 
+pub CellSize is Shown {
+  fn text(self) -> Text { "{@cm}" }
+}
+
+pub CellSize is FromText {
+  misfit = "must be a whole number from 1 to 10000"
+
+  fn read(text: Str) -> CellSize? {
+    CellSize { cm: try Centimeters.of(try text.parse_digits(10)) }
+  }
+}
+
 // A hundredth of a hectare is 100 square meters.
 const square_cm_per_hundredth = 100 * 100 * 100
 

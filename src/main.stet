@@ -8,6 +8,7 @@ import ./census
 import ./cover { Areas, Cover }
 import ./grid { Point, Rect, Side }
 import ./header { NotAMap }
+import ./hectares { CellSize }
 import ./journal { DamagedJournal, ForeignJournal, MaybeSaved }
 import ./labels { Extent }
 import ./pages { Damaged, MapFull, PageSize, Pages }
@@ -37,6 +38,7 @@ data Boundary {
 data Region {
   corners: Corners,         // a rectangle's opposite corners
   within: cli.FileOrDash?,  // keep to the parcel whose rings are in this file
+  cell_size: CellSize?,     // give hectares, for cells that are N centimeters on a side
 } where corners.is_empty() or within is none, "give the corners or --within, and not both"
 
 data Limit {
@@ -72,7 +74,11 @@ type Corners = List<Point> where it.size == 0 or it.size == 2, "must be two corn
 Command is cli.Cli
 NewMap is cli.Cli { cover as "--cover" }
 Boundary is cli.Cli { corners as "CORNER", file as "--from FILE" }
-Region is cli.Cli { corners as "CORNERS", within as "--within FILE" }
+
+Region is cli.Cli {
+  corners as "CORNERS", within as "--within FILE", cell_size as "--cell-cm N"
+}
+
 Limit is cli.Cli { within as "--within FILE" }
 Listing is cli.Cli { within as "--within FILE", at_least as "--at-least N" }
 
@@ -103,8 +109,11 @@ fn run(command: Command) {
   claim before store.paint(_, _, _) { command is :paint(_, _, _) }
 
   // Each command is handed just what was on the command line.
-  claim before print_areas(_, given, parcel) {
-    command is :area(_, region) and given == region.corners and is_parcel_for(parcel, region.within)
+  claim before print_areas(_, given, parcel, cell_size) {
+    command is :area(_, region)
+      and given == region.corners
+      and cell_size == region.cell_size
+      and is_parcel_for(parcel, region.within)
   }
 
   claim before print_patch(_, given, parcel) {
@@ -134,7 +143,8 @@ fn run(command: Command) {
   match command {
     :create(map, new) => store.create(map.path(), new.side, new.cover, new.page_size)
     :paint(map, cover, boundary) => paint(map.path(), read_polygon(boundary), cover)
-    :area(map, region) => print_areas(map.path(), region.corners, read_parcel(region.within))
+    :area(map, region) =>
+      print_areas(map.path(), region.corners, read_parcel(region.within), region.cell_size)
     :patch(map, cell, limit) => print_patch(map.path(), cell, read_parcel(limit.within))
     :patches(map, cover, listing) =>
       print_patches(map.path(), cover, read_parcel(listing.within), listing.at_least)
@@ -220,21 +230,21 @@ spec fn is_asked_for(rect: Rect, corners: [Point], side: Int) -> Bool {
   }
 }
 
-fn print_areas(folder: Path, corners: Corners, parcel: Polygon?) {
+fn print_areas(folder: Path, corners: Corners, parcel: Polygon?, cell_size: CellSize?) {
   // It prints the areas of the rectangle that was asked for, or else the whole map's.
   claim before Store.areas(map, rect) { is_asked_for(rect, corners, map.header.side) }
   claim if succeeds and parcel is none {
-    last Store.areas returned areas and print_totals(areas) called
+    last Store.areas returned areas and print_totals(areas, cell_size) called
   }
 
   // Given a parcel, it prints that one's areas.
   claim if succeeds and parcel is some(rings) {
-    last Store.parcel_areas(_, rings) returned areas and print_totals(areas) called
+    last Store.parcel_areas(_, rings) returned areas and print_totals(areas, cell_size) called
   }
 
   // The map is closed again before anything is printed, so a slow reader can't hold up a paint.
   areas = measure_areas(store.open(folder), corners, parcel)
-  print_totals(areas)
+  print_totals(areas, cell_size)
 }
 
 fn measure_areas(take map: Store, corners: Corners, parcel: Polygon?) -> Areas {
@@ -242,20 +252,33 @@ fn measure_areas(take map: Store, corners: Corners, parcel: Polygon?) -> Areas {
   map.areas(if corners is [a, b] { Rect.between(a, b) } else { map.square().rect() })
 }
 
-fn print_totals(areas: Areas) {
+fn print_totals(areas: Areas, cell_size: CellSize?) {
+  spec total = areas.meadow + areas.woodland + areas.wetland + areas.scrub
   claim Console.print.calls.size == 5
   claim before Console.print(line) {
     match Console.print.calls.size {
-      0 => line == "meadow {areas.meadow}"
-      1 => line == "woodland {areas.woodland}"
-      2 => line == "wetland {areas.wetland}"
-      3 => line == "scrub {areas.scrub}"
-      else => line == "total {areas.meadow + areas.woodland + areas.wetland + areas.scrub}"
+      0 => line == "meadow {amount(areas.meadow, cell_size)}"
+      1 => line == "woodland {amount(areas.woodland, cell_size)}"
+      2 => line == "wetland {amount(areas.wetland, cell_size)}"
+      3 => line == "scrub {amount(areas.scrub, cell_size)}"
+      else => line == "total {amount(total, cell_size)}"
     }
   }
 
-  for cover in Cover.all { Console.print("{cover.name} {areas.of(cover)}") }
-  Console.print("total {areas.total()}")
+  for cover in Cover.all {
+    Console.print("{cover.name} {amount(areas.of(cover), cell_size)}")
+  }
+
+  // The total is rounded by itself, since a sum of rounded figures can be 0.02 hectare off.
+  Console.print("total {amount(areas.total(), cell_size)}")
+}
+
+fn amount(cells: Int, cell_size: CellSize?) -> Text {
+  claim if cell_size is none { result == "{cells}" }
+  claim if cell_size is some(size) { result == "{hectares.figure(cells, size)} ha" }
+
+  size = cell_size else return "{cells}"
+  "{hectares.figure(cells, size)} ha"
 }
 
 fn print_patch(folder: Path, cell: Point, parcel: Polygon?) {

@@ -19,6 +19,17 @@ def numbers(*arguments, given=None):
     return {name: int(count) for name, count in map(str.split, lines)}
 
 
+def expect_hectares(totals, *arguments, given=None):
+    for cm in (1, 9999, 10000):
+        hundredths = {name: round_half_up(cells * cm * cm, 10**6) for name, cells in totals.items()}
+        lines = [f"{name} {count // 100}.{count % 100:02} ha" for name, count in hundredths.items()]
+        expect(run("area", "m", *arguments, "--cell-cm", cm, given=given).splitlines(), lines)
+
+
+def round_half_up(numerator, denominator):
+    return (2 * numerator + denominator) // (2 * denominator)
+
+
 def text_of(*rings):
     return "\n\n".join(" ".join(f"{x},{y}" for x, y in ring + ring[:1]) for ring in rings)
 
@@ -54,6 +65,8 @@ expect(paint("wetland", stairs + [(3 * steps, 5 * steps)]), staircase)
 meadow = SIDE * SIDE - triangle - staircase
 totals = dict(meadow=meadow, woodland=0, wetland=staircase, scrub=triangle, total=SIDE * SIDE)
 expect(numbers("area", "m"), totals)
+expect_hectares(totals)
+expect_hectares(numbers("area", "m", "1,1", f"{SIDE},{SIDE - 2}"), "1,1", f"{SIDE},{SIDE - 2}")
 expect(numbers("area", "m", f"1,{near}", f"{SIDE},{near + 1000}")["scrub"], 1000 * 1001 // 2)
 expect(numbers("patch", "m", f"{SIDE - 1},{SIDE - 1}"), {"scrub": triangle})
 expect(numbers("patch", "m", "0,0"), {"wetland": staircase})
@@ -68,6 +81,7 @@ parcel = text_of([(west, north), (east, north), (east, south), (west, south)])
 above, below = k * (k - 1) // 2, k * (k + 1) // 2
 totals = dict(meadow=above, woodland=0, wetland=0, scrub=below, total=k * k)
 expect(numbers("area", "m", "--within", "-", given=parcel), totals)
+expect_hectares(totals, "--within", "-", given=parcel)
 expect(numbers("patch", "m", f"{west},{north}", "--within", "-", given=parcel), {"meadow": above})
 expect(
     patches("scrub", "--within", "-", given=parcel)[0],
