@@ -82,6 +82,21 @@ rest as `smaller`. `total` counts them all.
 Ground that's only joined by way of the outside is two patches, and `patch` refuses a cell that's
 outside the parcel. `area` takes corners or a parcel, and not both.
 
+### Hectares
+`area --cell-cm N` says that a cell is N centimeters on a side, from 1 to 10000, and gives hectares
+in place of cells, for the whole map, a rectangle or a parcel. The size isn't saved in the map, and
+corners are still counted in cells. With cells of 5 meters:
+
+    $ ./landcover area preserve --within lot --cell-cm 500
+    meadow 47.86 ha
+    woodland 0.00 ha
+    wetland 7.50 ha
+    scrub 72.21 ha
+    total 127.58 ha
+
+Each figure is rounded to two places from its own exact count, and a half goes up. That includes the
+total, so it can differ from the sum of the lines above it by 0.01, as it does here, or by 0.02.
+
 ### Failures and copies
 It exits with 2 for a mistake in what it was asked, and with 1 if a file can't be read or written or
 the map is damaged. If it can't print its answer, it exits with 101, though a paint is still saved.
@@ -99,22 +114,25 @@ copy by hard links, since a paint changes the file in place.
 ## What's proved
 - Four sibling squares with the same cover are always merged, and a square that's quartered has more
   than one cover. No tree that breaks this can be built, or read from a page.
-- The areas that `area` prints add up to all of the rectangle or the parcel that was asked for, or
-  the whole map.
+- The cells that `area` counts add up to all of the rectangle or the parcel that was asked for, or
+  the whole map. Without `--cell-cm`, it prints those counts.
+- With `--cell-cm`, each line has its count in hectares, with two decimal places. As it's printed,
+  the figure is the nearest one, with a half going up, so it's never off by more than 0.005 hectare.
+  A size is accepted just when it's the digits of a number from 1 to 10000.
 - Provided that the header and each page read back as they were written, including the pages that a
   query makes in memory for a parcel's edge:
   - A paint that succeeds commits a header whose tree has the new cover in every cell whose center
     is inside an odd number of its rings, and the old cover in every other cell.
   - The count that `paint` prints is the number of cells that are inside an odd number of its
     rings and had another cover.
-  - Each area that `area` prints is the exact number of cells with that cover in the rectangle or
+  - Each count that `area` makes is the exact number of cells with that cover in the rectangle or
     the parcel, after any number of paints.
   - `patch` prints the cell's cover, and the exact number of cells that can be reached from it
     across shared sides without leaving that cover or the parcel. That holds whatever its cache
     keeps or drops.
   - Each cell of the cover, in the parcel or else the map, is in exactly one of the patches that
     `patches` finds, and no other cell is in any. Each has the size that `patch` gives at its first
-    cell, and the right first cell and rectangle. Their sizes add up to the area that `area` gives.
+    cell, and the right first cell and rectangle. Their sizes add up to the cells that `area` counts.
   - A parcel is the cells that painting its rings would cover, and those answers about it are
     decided by its own cells alone.
 - The patches are sorted largest first, with ties by first cell, and are split at just the size that
