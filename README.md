@@ -118,7 +118,6 @@ copy by hard links, since a paint changes the file in place.
   the whole map. Without `--cell-cm`, it prints those counts.
 - With `--cell-cm`, each line has its count in hectares, with two decimal places. As it's printed,
   the figure is the nearest one, with a half going up, so it's never off by more than 0.005 hectare.
-  A size is accepted just when it's the digits of a number from 1 to 10000.
 - Provided that the header and each page read back as they were written, including the pages that a
   query makes in memory for a parcel's edge:
   - A paint that succeeds commits a header whose tree has the new cover in every cell whose center
@@ -132,7 +131,7 @@ copy by hard links, since a paint changes the file in place.
     keeps or drops.
   - Each cell of the cover, in the parcel or else the map, is in exactly one of the patches that
     `patches` finds, and no other cell is in any. Each has the size that `patch` gives at its first
-    cell, and the right first cell and rectangle. Their sizes add up to the cells that `area` counts.
+    cell, and the right first cell and rectangle. Their sizes add up to `area`'s count.
   - A parcel is the cells that painting its rings would cover, and those answers about it are
     decided by its own cells alone.
 - The patches are sorted largest first, with ties by first cell, and are split at just the size that
