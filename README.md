@@ -112,46 +112,49 @@ copy can leave that one's `journal` behind, and the map is then refused until yo
 copy by hard links, since a paint changes the file in place.
 
 ## What's proved
+The proofs start once the command line and any file of rings have been read, and stop where the map
+becomes bytes. Those about answers cover commands that succeed. They don't show that a command ends,
+or that it can't fail or panic. That a kill leaves a polygon complete or absent is only tested.
+
+About the answers:
 - Four sibling squares with the same cover are always merged, and a square that's quartered has more
   than one cover. No tree that breaks this can be built, or read from a page.
 - The cells that `area` counts add up to all of the rectangle or the parcel that was asked for, or
   the whole map. Without `--cell-cm`, it prints those counts.
-- With `--cell-cm`, each line has its count in hectares, with two decimal places. As it's printed,
-  the figure is the nearest one, with a half going up, so it's never off by more than 0.005 hectare.
-- Provided that the header and each page read back as they were written, including the pages that a
-  query makes in memory for a parcel's edge:
-  - A paint that succeeds commits a header whose tree has the new cover in every cell whose center
-    is inside an odd number of its rings, and the old cover in every other cell.
-  - The count that `paint` prints is the number of cells that are inside an odd number of its
-    rings and had another cover.
-  - Each count that `area` makes is the exact number of cells with that cover in the rectangle or
-    the parcel, after any number of paints.
-  - `patch` prints the cell's cover, and the exact number of cells that can be reached from it
-    across shared sides without leaving that cover or the parcel. That holds whatever its cache
-    keeps or drops.
-  - Each cell of the cover, in the parcel or else the map, is in exactly one of the patches that
-    `patches` finds, and no other cell is in any. Each has the size that `patch` gives at its first
-    cell, and the right first cell and rectangle. Their sizes add up to `area`'s count.
-  - A parcel is the cells that painting its rings would cover, and those answers about it are
-    decided by its own cells alone.
-- The patches are sorted largest first, with ties by first cell, and are split at just the size that
-  `--at-least` gives. Nothing is printed until all have been found. Writing out their lines, with
-  the sums for `smaller` and `total`, is only tested.
+- With `--cell-cm`, it prints each count in hectares, to the nearest hundredth, with a half going
+  up. So no figure is off by more than 0.005 hectare.
+- `patches` sorts its patches largest first, with ties by first cell, and prints nothing until it
+  has found them all. Printing that list is only tested, including which patches `--at-least` leaves
+  out, and the sums for `smaller` and `total`.
+
+The next rules assume that whatever is stored reads back as it was written, and that's only tested.
+It applies to the map's header and pages, and to the pages that a query makes in memory.
+- A paint gives its cover to each cell whose center is inside an odd number of its rings, and
+  changes no other cell. The count that it prints is the number of cells that changed.
+- Each count that `area` makes is the exact number of cells with that cover in the rectangle or the
+  parcel, after any number of paints.
+- `patch` prints the cell's cover, and the exact number of cells that can be reached from it across
+  shared sides without leaving that cover or the parcel.
+- Each cell of the cover, in the parcel or else the map, is in exactly one of the patches that
+  `patches` finds, and no other cell is in any. Each patch has the right first cell and rectangle,
+  and the size that `patch` gives. Their sizes add up to `area`'s count.
+- A parcel is the cells that painting its rings would cover, and ground outside it doesn't change
+  those answers.
+
+About refusals and files:
 - A rectangle, a polygon, a parcel or a cell that's off the map is refused and never clipped, and
-  none that's on the map is refused as being off it. A cell is refused as outside a parcel just when
-  it is, if both are on the map.
-- No ring from a file is painted, or used as a parcel, unless its last corner is its first. Finding
-  the rings in the file, and refusing all of them if one isn't closed, is only tested.
-- A paint only succeeds after its journal has been committed by a durable rename. It doesn't start
-  that journal until it has found no earlier one, or has applied the one that it found.
-- Once a paint has tried that rename, any failure that it reports has the exit code 1 and says that
-  the polygon may have been saved. No earlier failure is taken for one of those.
+  none that's on the map is refused as being off it. A cell on the map is refused as outside a
+  parcel just when it is.
+- A file's rings have to be closed. It's proved that each ring that's used ends with its first
+  corner. That those are the file's own rings, and that one open ring stops them all, is only
+  tested.
+- A paint only succeeds once it has committed its journal, the file that holds its changes, by
+  renaming it and syncing that to the disk. It first applies any journal that it finds left behind.
+- A paint that fails once it has tried to commit exits with 1, and says that the polygon may have
+  been saved. That leaves out a panic, or a failure to print. That other failures don't say so, and
+  have painted nothing, is only tested.
 - `area`, `patch`, `patches` and `check` never change a file, whatever was left in the folder.
 - `create` never replaces a file, and makes no map where it finds a journal.
-
-The proofs about answers cover commands that succeed. They don't show that a command ends, or that
-it can't fail or panic. They start once the command line has been parsed, and stop where the tree
-and the header become bytes.
 
 ## What's checked at run time
 Each page of the tree or the free list that's read has to match the checksum that its parent keeps,
@@ -170,8 +173,8 @@ the free list, and makes sure that each page is in just one of them.
   first version, which still have to open.
 - That a damaged page or journal gives an error and no wrong answer, and stops a paint that needs it
   before anything has changed.
-- That a journal is refused beside any file but its own, and that a command keeps to one map if its
-  folder is moved or replaced.
+- That a journal is refused beside another file, if that one's header is intact, and that a command
+  keeps to one map if its folder is moved or replaced.
 - That no page is lost or used twice, that commands at the same time act as if they took turns, and
   that queries can't keep a paint waiting for ever, or while they wait for a pipe.
 - That a list with no parcel reads no page twice, and that a parcel's queries don't read the rest of
