@@ -9,7 +9,7 @@ No bug was found.
   were 256 to 65536 bytes, and the ground lay in the corners and the middle of the largest map too.
 - Odd values of `--cell-cm` and `--at-least`, options in any order, odd names, links, pipes, a map
   inside another, a line of 84 MB, and the program piped into itself.
-- 150 kills and 150 limits on the file's size during a paint, 200 damaged or cut files, and 60
+- 51 kills during a paint, 150 paints with a limit on file size, 200 damaged or cut files, and 60
   commands at once. Each polygon was whole or absent, and damage gave an error or the right answer.
 - Speed, on 50,000 by 30,000 cells: 1,200 stands, 500,000 specks, a river, and a parcel of 200,000
   corners. No command took more than 10 s.
