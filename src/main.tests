@@ -858,6 +858,37 @@ test "a damaged journal stops every command, and isn't applied or removed" with 
   })
 }
 
+// What a disk leaves if it loses the write of one block, and keeps an earlier journal's there.
+fn with_stale_block(journal: [u8], earlier: [u8], at: Int, size: Int) -> List<u8> {
+  end = min(at + size, min(journal.size, earlier.size))
+  concat([journal[..at], earlier[at..end], journal[end..]])
+}
+
+fn expect_damaged_journal(commands: [Text]) {
+  before = files_in("m")
+  for command in commands {
+    expect run_command(command)
+      == failure(1, "the map is damaged: its journal has the wrong checksum")
+  }
+
+  expect files_in("m") == before
+}
+
+test "a journal whose third block is an earlier journal's doesn't lose a wetland" with scenarios {
+  with_tool(() => {
+    _ = output("create m --side 64")
+    paint_into_journal("paint m woodland 0,0 40,0 40,40 0,40", :not_begun)
+    earlier = journal_file()
+    _ = output("paint m wetland 50,50 60,50 60,60 50,60")
+    paint_into_journal("paint m scrub 20,20 30,20 30,30 20,30", :not_begun)
+    write_file("m/journal", with_stale_block(journal_file(), earlier, 2 * 4096, 4096))
+    expect_damaged_journal(["area m", "paint m meadow 0,0 1,0 1,1"])
+
+    remove_file("m/journal")
+    expect checked_areas() == totals(2396, 1600, 100, 0)
+  })
+}
+
 test "check finds a damaged page that a query doesn't need" with scenarios {
   with_tool(() => {
     _ = output("create m --side 4 --page-size 256")
