@@ -889,6 +889,41 @@ test "a journal whose third block is an earlier journal's doesn't lose a wetland
   })
 }
 
+// Paints of every kind: small ones that keep the number of pages, ones that cover the whole map,
+// and ones that change nothing. So many of their journals differ in little but their headers.
+fn varied_history(seed: Size, page_size: Int) -> List<Step> {
+  large = scattered_strokes(seed, 2).map(stroke => paint_command(stroke))
+  small = Cover.all.map(cover => "paint m {cover.name} 9,9 10,9 10,10 9,10")
+  whole = Cover.all.map(cover => "paint m {cover.name} 0,0 128,0 128,128 0,128")
+  idle: List<Text> = ["paint m scrub 0,0 0,0 0,0"]
+  record_history(
+    "--side 128 --page-size {page_size}",
+    whole[1..3] + small[..2] + idle + large + idle + small[2..] + whole[..2] + large[..1],
+  )
+}
+
+test "a journal is refused whichever of its blocks is from whichever earlier one" with scenarios {
+  (page_size, block) = each((256, 512), (256, 4096), (1024, 512), (4096, 4096))
+  with_tool(() => {
+    steps = varied_history(0, page_size)
+    for count, step in steps {
+      for earlier in steps[..count] {
+        for at in 0..min(step.journal.size, earlier.journal.size) by block {
+          mixed = with_stale_block(step.journal, earlier.journal, at, block)
+
+          // These are whole journals, and another test has those beside every file.
+          if mixed == step.journal or mixed == earlier.journal { continue }
+          write_file("m/journal", mixed)
+          for file in [step.before, step.after] {
+            write_file("m/pages", file)
+            expect_damaged_journal(["area m", Edit.touch.arguments])
+          }
+        }
+      }
+    }
+  })
+}
+
 test "check finds a damaged page that a query doesn't need" with scenarios {
   with_tool(() => {
     _ = output("create m --side 4 --page-size 256")
