@@ -5,13 +5,20 @@
 // one that doesn't match its checksum is damage and never a torn write. The journal's pages are
 // then copied into place, which can be done any number of times, and it's removed.
 //
-// A journal has the page size and the number of pages before the change, then each page after its
-// number, and then a checksum of all that. Each of those numbers takes four bytes. Page 0 comes
-// twice: first as it was, which says what file the journal is for, and last as it's to be.
+// A journal has a signature, the page size and the number of pages before the change, then each
+// page after its number, and then a CRC-64 of all that. The other numbers take four bytes. Page 0
+// comes twice: first as it was, which says what file the journal is for, and last as it's to be.
+//
+// The checksum mustn't be the pages' CRC-32C. A header ends with its own, and all bytes that do so
+// have the same one, so it can't tell one header from another. Unsigned journals, which earlier
+// versions wrote, have that checksum and no signature.
 import crc
 import io
 import ./header { Header, header_bytes }
 import ./pages { Damaged, PageSize }
+
+// An unsigned journal begins with its page size, which can't be mistaken for this.
+const signature = "LandQJ02"
 
 const number_bytes = 4
 const opening_bytes = 2 * number_bytes
@@ -38,12 +45,12 @@ pub data MaybeSaved { cause: Text }
 const draft_name = "journal.draft"
 pub const file_name = "journal"
 
-pub type Draft { file: io.File, unwritten: List<u8>, checksum: u32 = 0 }
+pub type Draft { file: io.File, unwritten: List<u8>, checksum: u64 = 0 }
 
 // Starts a change to the file `beside`, which has this header. The draft gets its permissions.
 pub fn Draft.start(folder: io.Folder, beside: Str, old_header: Header) -> Draft {
   discard_draft(folder)
-  var opening = List<u8>()
+  var opening = copy signature.bytes
   opening.put_le32(u32(old_header.page_size))
   opening.put_le32(old_header.page_count)
   file = folder.create_new(draft_name, replacing: beside)
@@ -59,7 +66,7 @@ pub fn Draft.add(edit self, number: u32, page: [u8]) {
   @unwritten.extend(page)
   if @unwritten.size >= buffer_bytes {
     @file.add(@unwritten)
-    @checksum = crc.crc32c(@checksum, @unwritten)
+    @checksum = crc.crc64(@checksum, @unwritten)
     @unwritten.clear()
   }
 }
@@ -71,7 +78,7 @@ pub fn Draft.commit(take self, folder: io.Folder) {
     io.Folder.rename(from: draft_name, to: file_name, durable: true) returned _
   }
 
-  @unwritten.put_le32(crc.crc32c(@checksum, @unwritten))
+  @unwritten.put_le64(crc.crc64(@checksum, @unwritten))
   @file.add(@unwritten)
   @file.sync()
   (take @file).close()
@@ -97,23 +104,45 @@ pub fn open(folder: io.Folder, target: io.File) -> Journal? {
   journal
 }
 
-fn read_journal(take file: io.File) -> Journal {
-  opening = read_part(file, 0, opening_bytes)
-  page_size = PageSize.of(opening.load_le32(0)) else fail DamagedJournal {}
-  end = file.size() - number_bytes
+type Checksum = signed(u64) | unsigned(u32)
 
-  var positions = Map<u32, Int>(), checksum = crc.crc32c(0, opening), at = opening_bytes
+fn Checksum.plus(self, bytes: [u8]) -> Checksum {
+  match self {
+    :signed(sum) => :signed(crc.crc64(sum, bytes))
+    :unsigned(sum) => :unsigned(crc.crc32c(sum, bytes))
+  }
+}
+
+fn Checksum.bytes(self) -> List<u8> {
+  match self {
+    :signed(sum) => concat([sum.le_bytes()])
+    :unsigned(sum) => concat([sum.le_bytes()])
+  }
+}
+
+fn read_journal(take file: io.File) -> Journal {
+  is_signed = read_part(file, 0, signature.size) == signature.bytes
+  var checksum: Checksum = if is_signed { :signed(crc.crc64(0, signature)) } else { :unsigned(0) }
+  var at = if is_signed { signature.size } else { 0 }
+  opening = read_part(file, at, opening_bytes)
+  page_size = PageSize.of(opening.load_le32(0)) else fail DamagedJournal {}
+  checksum = checksum.plus(opening)
+  at += opening.size
+
+  checksum_bytes = checksum.bytes().size
+  end = file.size() - checksum_bytes
+  var positions = Map<u32, Int>()
   var old_header_at: Int? = none
   while at < end {
     record = read_part(file, at, number_bytes + page_size)
     number = record.load_le32(0)
     if number == 0 { old_header_at = positions.get(0) }
     positions[number] = at + number_bytes
-    checksum = crc.crc32c(checksum, record)
+    checksum = checksum.plus(record)
     at += record.size
   }
 
-  if read_part(file, at, number_bytes).load_le32(0) != checksum { fail DamagedJournal {} }
+  if read_part(file, at, checksum_bytes) != checksum.bytes() { fail DamagedJournal {} }
   old_page_count = opening.load_le32(number_bytes)
   Journal { file, page_size, old_page_count, positions, old_header_at }
 }

@@ -50,7 +50,7 @@ test "a journal that's changed or cut anywhere is refused" {
   folder = map_folder()
   draft_change(folder).commit(folder)
   var bytes = io.read("m/journal")
-  at = each(0..8 + 3 * 260 + 4)
+  at = each(0..16 + 3 * 260 + 8)
   if each(true, false) { bytes[at] ^= 1 } else { bytes.truncate(at) }
   io.save("m/journal", bytes)
   expect reopen(folder) fails DamagedJournal {}
@@ -88,6 +88,7 @@ test "the layout stays as it is" {
   folder = map_folder()
   draft_change(folder).commit(folder)
   expect io.read("m/journal") == concat([
+    "LandQJ02",
     [0, 1, 0, 0],  // the page size
     [2, 0, 0, 0],  // the number of pages before the change
     [0, 0, 0, 0],
@@ -96,6 +97,6 @@ test "the layout stays as it is" {
     page_of(9),
     [0, 0, 0, 0],
     page_of(7),
-    u32(0x32883590).le_bytes(),
+    u64(0xfb24b1ac1d81e9ff).le_bytes(),
   ])
 }

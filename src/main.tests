@@ -1,4 +1,5 @@
 // These tests run the real main on a simulated machine.
+import crc
 import sim
 import ./model { Grid, Spot, Stroke, scattered_parcel, scattered_strokes, small_side }
 import server/scenarios {
@@ -776,6 +777,29 @@ test "a map and a journal from the first version can be read and painted" with s
 
     paint_both(golden_strokes[1], edit expected)
     expect_same_as(expected)
+  })
+}
+
+// The last version with unsigned journals wrote this one, for the same paint as `golden_journal`.
+const golden_unsigned_journal: [u8] = embed "golden/journal-unsigned"
+
+// The journal that that version would have written in place of this one.
+fn unsigned(journal: [u8]) -> List<u8> {
+  body = journal[8..journal.size - 8]
+  concat([body, crc.crc32c(0, body).le_bytes()])
+}
+
+test "an unsigned journal is read and applied, and differs only at its ends" with scenarios {
+  with_tool(() => {
+    write_file("m/pages", golden_pages)
+    paint_into_journal(paint_command(golden_strokes[3]), :not_begun)
+    expect unsigned(journal_file()) == golden_unsigned_journal
+    answers = queries.map(query => output(query))
+
+    write_file("m/journal", golden_unsigned_journal)
+    expect queries.map(query => output(query)) == answers
+    expect run_command("paint m scrub 0,0 999,0 0,1").exit_code == 2
+    expect files_in("m") == [copy golden_pages_after, none, none]
   })
 }
 
