@@ -948,6 +948,39 @@ test "a journal is refused whichever of its blocks is from whichever earlier one
   })
 }
 
+// Two paints that each leave one cover everywhere can write the same pages, so either's header
+// makes a sound journal of the other's.
+fn differ_only_in_cover(a: [u8], b: [u8]) -> Bool {
+  (first, second) = (header.decode(a), header.decode(b))
+  first.root is :leaf(_)
+    and second.root is :leaf(_)
+    and header.Header { ..first, root: second.root } == second
+}
+
+test "an unsigned journal is refused if it ends with another paint's header" with scenarios {
+  (seed, page_size) = each((0, 256), (1, 256), (2, 4096))
+  with_tool(() => {
+    steps = varied_history(seed, page_size)
+    for step in steps {
+      sound = unsigned(step.journal)
+      at = sound.size - 4 - page_size
+      own = step.after[..page_size]
+      for file in [step.before, step.after] {
+        write_file("m/pages", file)
+        write_file("m/journal", sound)
+        expect queries.map(query => output(query)) == step.answers
+
+        for other in steps {
+          stale = other.after[..page_size]
+          if stale == own or differ_only_in_cover(stale, own) { continue }
+          write_file("m/journal", concat([sound[..at], stale, sound[at + page_size..]]))
+          expect_damaged_journal(["area m", Edit.touch.arguments])
+        }
+      }
+    }
+  })
+}
+
 test "check finds a damaged page that a query doesn't need" with scenarios {
   with_tool(() => {
     _ = output("create m --side 4 --page-size 256")
