@@ -17,7 +17,8 @@
    reported as painted stays painted.
 6. No page is lost or used twice: each is in the tree or free, and free pages are used again.
 7. A damaged page is reported, and never turned into a wrong answer.
-8. A journal only counts for the file that it was written for.
+8. A journal only counts for the file that it was written for. A damaged one never gives a wrong
+   answer, and is never copied into the map, whichever of its blocks is out of date.
 9. Input with a ring that isn't closed changes nothing.
 10. A paint that exits with 1 or 2, and doesn't say that it may have been saved, has painted
     nothing.
@@ -61,6 +62,13 @@
 - Beside another map's file, or an earlier or later copy of its own, a journal stops every command
   until someone removes it. A journal from the first version only knows its file by the size and the
   number of its pages, and a file whose header is damaged is taken to be the journal's own.
+- A journal that's wholly replaced by an earlier one, as one of a single block can be, isn't called
+  damaged. It's refused as another copy's, or if it's the last paint's, the later paint is absent.
+- A journal that an earlier version left has no signature, and its checksum misses its headers. It's
+  called damaged if its new header doesn't fit its pages. With an out-of-date old header, it's
+  refused as another copy's, unless it's already being copied into place, which that can't harm. If
+  its paint and an earlier one each left one cover everywhere, their headers may not be told apart.
+- Earlier versions call this one's journals damaged, and leave them alone.
 - A command keeps to the folder that it opened, even if that's moved or another takes its name. The
   folder may be reached through a link, but the files in it may not be links.
 - A journal has the permissions of the map's file.

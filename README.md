@@ -169,10 +169,11 @@ the free list, and makes sure that each page is in just one of them.
 - That a paint whose disk fails has painted nothing, unless it succeeds or says that it may have
   been saved.
 - That the header and the pages read back as they were written: their format, the free list and the
-  journal. Each layout is pinned byte for byte, and src/golden has a map and a journal from the
-  first version, which still have to open.
+  journal. Each layout is pinned byte for byte, and src/golden has a map and journals from earlier
+  versions, which still have to open.
 - That a damaged page or journal gives an error and no wrong answer, and stops a paint that needs it
-  before anything has changed.
+  before anything has changed. That includes a journal with any block from an earlier one. NOTES.md
+  says what can't be told from a sound journal.
 - That a journal is refused beside another file, if that one's header is intact, and that a command
   keeps to one map if its folder is moved or replaced.
 - That no page is lost or used twice, that commands at the same time act as if they took turns, and

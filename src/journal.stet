@@ -11,11 +11,12 @@
 //
 // The checksum mustn't be the pages' CRC-32C. A header ends with its own, and all bytes that do so
 // have the same one, so it can't tell one header from another. Unsigned journals, which earlier
-// versions wrote, have that checksum and no signature.
+// versions wrote, have that checksum and no signature, so their new header is checked by itself.
 import crc
 import io
 import ./header { Header, header_bytes }
 import ./pages { Damaged, PageSize }
+import ./tree { PageRef }
 
 // An unsigned journal begins with its page size, which can't be mistaken for this.
 const signature = "LandQJ02"
@@ -90,6 +91,7 @@ pub fn Draft.commit(take self, folder: io.Folder) {
 // A committed change, which may or may not have reached the map's file.
 pub type Journal {
   file: io.File,
+  is_signed: Bool,
   page_size: PageSize,
   old_page_count: u32,
   positions: Map<u32, Int>,  // where each page is in the journal
@@ -100,7 +102,9 @@ pub type Journal {
 pub fn open(folder: io.Folder, target: io.File) -> Journal? {
   file = folder.open(file_name) catch io.Error { reason: :missing, .. } { return none }
   journal = read_journal(file)
+  if not (journal.is_signed or journal.has_own_header()) { fail DamagedJournal {} }
   if not journal.is_for(target) { fail ForeignJournal {} }
+  if not (journal.is_signed or journal.has_own_free_list(target)) { fail DamagedJournal {} }
   journal
 }
 
@@ -144,7 +148,7 @@ fn read_journal(take file: io.File) -> Journal {
 
   if read_part(file, at, checksum_bytes) != checksum.bytes() { fail DamagedJournal {} }
   old_page_count = opening.load_le32(number_bytes)
-  Journal { file, page_size, old_page_count, positions, old_header_at }
+  Journal { file, is_signed, page_size, old_page_count, positions, old_header_at }
 }
 
 // A header stands for its whole file, since each checksum in it covers those on the pages below.
@@ -158,6 +162,47 @@ fn Journal.is_for(self, target: io.File) -> Bool {
     some(at) => read_part(@file, at, @page_size) == found.encode()
     none => found.page_size == @page_size and found.page_count == @old_page_count
   }
+}
+
+// An unsigned journal's checksum covers all but its headers. This says whether the new one could
+// have come from the same change as the rest.
+fn Journal.has_own_header(self) -> Bool {
+  after = @header_at(@positions.get(0))
+  before = if @old_header_at is none { after } else { @header_at(@old_header_at) }
+  if after.side != before.side or after.page_size != @page_size { return false }
+
+  // The file grows by just the pages that are written.
+  numbers = @positions.keys().filter(number => number != 0)
+  if after.page_count != max(@old_page_count, Int(numbers.max() else 0) + 1) { return false }
+
+  // A change that writes no page can only give a uniform map another cover.
+  last = numbers.last() else {
+    is_uniform = before.root is :leaf(_) and after.root is :leaf(_)
+    return after == before or (is_uniform and after.free_list == before.free_list)
+  }
+
+  // Any other writes the root's page, if it has one, and then any new pages of the free list.
+  if after.root is :link(link) {
+    if not is_page(link.page, @page(link.page.number)) { return false }
+    if link.page.number == last { return true }
+  }
+
+  after.free_list is some(first) and first.number == last and is_page(first, @page(last))
+}
+
+// The free list may start on a page that the change left alone, which only the map's file has.
+fn Journal.has_own_free_list(self, target: io.File) -> Bool {
+  first = @header_at(@positions.get(0)).free_list else return true
+  is_page(first, @page(first.number) else target.read_exact(first.number * @page_size, @page_size))
+}
+
+fn Journal.header_at(self, at: Int?) -> Header {
+  page = read_part(@file, at else fail DamagedJournal {}, @page_size)
+  header.decode(page) catch _ { fail DamagedJournal {} }
+}
+
+fn is_page(page: PageRef, contents: List<u8>?) -> Bool {
+  contents is some(bytes) and crc.crc32c(0, bytes) == page.checksum
 }
 
 fn read_part(file: io.File, at: Int, size: Int) -> List<u8> {
