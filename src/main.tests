@@ -1264,7 +1264,8 @@ test "areas are in hectares, for the map, a rectangle or a parcel, when a cell's
   })
 }
 
-test "the total in hectares is the true one, and not the sum of the rounded lines" with scenarios {
+test "the covers' hectares add up to the true total, and ties go to the earlier line"
+    with scenarios {
   with_tool(() => {
     _ = output("create m --side 256")
     for at, cover in Cover.all {
@@ -1272,9 +1273,25 @@ test "the total in hectares is the true one, and not the sum of the rounded line
     }
 
     expect output("area m 0,0 250,20 --cell-cm 100")
-      == in_hectares("0.13", "0.13", "0.13", "0.13", "0.50")
+      == in_hectares("0.13", "0.13", "0.12", "0.12", "0.50")
     expect output("area m 0,0 8,20 --cell-cm 100")
-      == in_hectares("0.00", "0.00", "0.00", "0.00", "0.02")
+      == in_hectares("0.01", "0.01", "0.00", "0.00", "0.02")
+    expect output("area m 0,5 8,15 --cell-cm 100")
+      == in_hectares("0.00", "0.01", "0.00", "0.00", "0.01")
+  })
+}
+
+test "the hundredths that are missing go to the covers that lost most" with scenarios {
+  lot = "100,200 400,200 400,400 100,340 100,200\n"
+  with_tool(() => {
+    _ = output("create preserve --side 1024")
+    expect output("paint preserve scrub 0,0 512,512 0,512") == changed_to(:scrub, 130816)
+    expect output("paint preserve wetland 0,300 1024,300 1024,310 0,310")
+      == changed_to(:wetland, 10240)
+    expect run_command("area preserve --within - --cell-cm 500", input: lot)
+      == CommandResult { stdout: in_hectares("47.87", "0.00", "7.50", "72.21", "127.58") }
+    expect output("area preserve 250,255 320,320 --cell-cm 150")
+      == in_hectares("0.45", "0.00", "0.15", "0.42", "1.02")
   })
 }
 
