@@ -1301,9 +1301,35 @@ test "any parcel's hectares are the model's" (seed: u16, size: CellSize) with sc
     expected = make_scattered_map(seed)
     write_rings("parcel", parcel)
     counts = Cover.all.map(cover => expected.count_within(cover, parcel))
-    figures = (counts + [counts.sum()]).map(cells => model.hectares(cells, size.cm))
+    figures = model.shared_hectares(counts, size.cm) + [model.hectares(counts.sum(), size.cm)]
     expect output("area m --within parcel --cell-cm {size.cm}")
       == in_hectares(figures[0], figures[1], figures[2], figures[3], figures[4])
+  })
+}
+
+// What a reader takes each of `area`'s lines for, in hundredths of a hectare.
+fn hundredths_read(printed: Str) -> List<Int> {
+  printed.lines().map(line => {
+    line.words().get(1)?.replace(".", "").to_int() else panic("each line has a figure")
+  })
+}
+
+test "any printed hectares add up, and none is off by a hundredth" (widths: [u8; 4], size: CellSize)
+    with scenarios {
+  cells = widths.map(width => 7 * Int(width))
+  with_tool(() => {
+    _ = output("create m --side 1024")
+    var left = 0
+    for at, cover in Cover.all {
+      _ = output("paint m {cover.name} {left},0 1024,0 1024,7 {left},7")
+      left += widths[at]
+    }
+
+    figures = hundredths_read(output("area m 0,0 {left},7 --cell-cm {size.cm}"))
+    expect figures[..4].sum() == figures[4]
+    for at, count in cells + [cells.sum()] {
+      expect (figures[at] * 1_000_000 - count * size.cm * size.cm).abs() < 1_000_000
+    }
   })
 }
 

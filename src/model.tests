@@ -162,3 +162,17 @@ pub fn hectares(cells: Int, cell_cm: Int) -> Text {
   whole = digits[first..point].map(digit => "{digit}").join("")
   "{whole}.{digits[point]}{digits[point + 1]}"
 }
+
+// Rounds each count's hectares down, and then hands out the hundredths that the rounded total still
+// lacks, one at a time, to the first of those that have lost most.
+pub fn shared_hectares(counts: [Int], cell_cm: Int) -> List<Text> {
+  exact = counts.map(cells => i128(cells) * cell_cm * cell_cm)
+  total = (exact.sum() + 500_000) / 1_000_000
+  var shares = exact.map(square_cm => square_cm / 1_000_000)
+  while shares.sum() < total {
+    lost = List.filled_by(counts.size, at => exact[at] - shares[at] * 1_000_000)
+    shares[lost.find(lost.max() else never) else never] += 1
+  }
+
+  shares.map(share => "{share / 100}.{share / 10 % 10}{share % 10}")
+}

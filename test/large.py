@@ -21,7 +21,13 @@ def numbers(*arguments, given=None):
 
 def expect_hectares(totals, *arguments, given=None):
     for cm in (1, 9999, 10000):
-        hundredths = {name: round_half_up(cells * cm * cm, 10**6) for name, cells in totals.items()}
+        exact = {name: cells * cm * cm for name, cells in totals.items()}
+        total = round_half_up(exact.pop("total"), 10**6)
+        hundredths = {name: square_cm // 10**6 for name, square_cm in exact.items()}
+        by_loss = sorted(exact, key=lambda name: -(exact[name] % 10**6))
+        for name in by_loss[: total - sum(hundredths.values())]:
+            hundredths[name] += 1
+        hundredths["total"] = total
         lines = [f"{name} {count // 100}.{count % 100:02} ha" for name, count in hundredths.items()]
         expect(run("area", "m", *arguments, "--cell-cm", cm, given=given).splitlines(), lines)
 
