@@ -1,10 +1,7 @@
 # Notes
 
 ## Open questions
-- Do funders need the hectares to add up? The spec's areas add up, and so do the ticket's examples,
-  but figures that are each rounded in the usual way can't always: four covers of 0.125 ha are
-  `0.13` each, and `0.50` in all. For now no figure is adjusted, and the total is the true one,
-  rounded. The cell counts behind them still add up exactly.
+None.
 
 ## Rules that must always hold
 1. A paint changes just the cells that are inside an odd number of its rings.
@@ -29,7 +26,8 @@
     size.
 13. A query answers from one state of the map, and prints nothing if it's refused or meets damage.
 14. A query doesn't hold the map while it waits for its parcel, or for its answer to be read.
-15. No figure in hectares is off by as much as 0.01, whatever the sizes of the map and its cells.
+15. The four lines that `area` prints add up exactly to its total, in cells or hectares. No figure in
+    hectares is off by as much as 0.01, whatever the sizes of the map and its cells.
 
 ## Other rules
 - A new map is all one cover: meadow, unless its maker chooses another.
@@ -46,7 +44,8 @@
 - `--at-least` takes only digits, as a corner does, but any number of them.
 - `--cell-cm` may have leading zeros. A mistake in it is reported before the parcel or the map is
   read.
-- A cover with less than 0.005 hectare is `0.00 ha`, like one with no cells.
+- A cover with less than 0.01 hectare may be `0.00 ha`, like one with no cells, or `0.01 ha`. That
+  depends on the other covers, so the same ground's figure can differ by 0.01 between two reports.
 - `create` never replaces a map, and refuses a folder that still has a journal.
 - The file doesn't shrink. Freed pages stay in it until a later paint needs them.
 - A paint needs room for a second copy of the pages that it writes, until it ends.

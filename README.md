@@ -88,14 +88,16 @@ in place of cells, for the whole map, a rectangle or a parcel. The size isn't sa
 corners are still counted in cells. With cells of 5 meters:
 
     $ ./landcover area preserve --within lot --cell-cm 500
-    meadow 47.86 ha
+    meadow 47.87 ha
     woodland 0.00 ha
     wetland 7.50 ha
     scrub 72.21 ha
     total 127.58 ha
 
-Each figure is rounded to two places from its own exact count, and a half goes up. That includes the
-total, so it can differ from the sum of the lines above it by 0.01, as it does here, or by 0.02.
+The four lines add up to the total, which is rounded to two places from its exact count, with a half
+going up. Each cover is rounded down, and the hundredths that are still missing go one each to the
+covers that lost most, with ties to the earlier line. So four covers of 0.125 hectare are 0.13, 0.13,
+0.12 and 0.12, and a cover with no cells is always `0.00 ha`.
 
 ### Failures and copies
 It exits with 2 for a mistake in what it was asked, and with 1 if a file can't be read or written or
@@ -121,8 +123,9 @@ About the answers:
   than one cover. No tree that breaks this can be built, or read from a page.
 - The cells that `area` counts add up to all of the rectangle or the parcel that was asked for, or
   the whole map. Without `--cell-cm`, it prints those counts.
-- With `--cell-cm`, it prints each count in hectares, to the nearest hundredth, with a half going
-  up. So no figure is off by more than 0.005 hectare.
+- With `--cell-cm`, it prints the total in hectares to the nearest hundredth, with a half going up,
+  and the four covers add up to exactly that. No figure is off by as much as 0.01 hectare. The covers
+  that are rounded up are those that would lose most, with ties to the earlier line.
 - `patches` sorts its patches largest first, with ties by first cell, and prints nothing until it
   has found them all. Printing that list is only tested, including which patches `--at-least` leaves
   out, and the sums for `smaller` and `total`.

@@ -1,4 +1,6 @@
-// Turns a count of cells into hectares, to two decimal places.
+// Turns counts of cells into hectares, to two decimal places.
+import arrays
+import ./grid { max_side }
 
 type Centimeters = Int where 1 <= it <= 10_000
 
@@ -50,10 +52,84 @@ pub fn figure(cells: Int, size: CellSize) -> Text {
   // Nobody is told of 100 square meters that aren't there, or loses as many that are.
   claim (square_cm_read(result) - exact).abs() < 100 * 10_000
 
-  // On the largest map, even the hundredths are too many for an Int.
-  square_cm = i128(cells) * size.cm * size.cm
-  hundredths = square_cm.div_round(square_cm_per_hundredth, :half_up) else never
+  written(nearest_hundredths(square_cm(cells, size)))
+}
 
-  // decimal.text would write the same, but it has no claims about its digits.
+// Whether an area loses more than another by being rounded down, or as much and is on an earlier
+// line.
+spec fn is_ahead(area: Int, line: Int, other: Int, other_line: Int) -> Bool {
+  (lost, other_lost) = (area % 1_000_000, other % 1_000_000)
+  lost > other_lost or (lost == other_lost and line < other_line)
+}
+
+// The figures for four counts, which add up to the figure for their sum.
+pub fn shared_figures(cells: [Int; 4], size: CellSize) -> [Text; 4] {
+  require every count in cells { 0 <= count <= max_side * max_side }
+  claim every text in result { has_two_places(text) }
+
+  // A funder who checks the sum gets the total that's printed.
+  claim square_cm_read(result[0])
+      + square_cm_read(result[1])
+      + square_cm_read(result[2])
+      + square_cm_read(result[3])
+    == square_cm_read(figure(cells[0] + cells[1] + cells[2] + cells[3], size))
+
+  // No figure is off by 100 square meters. So one that needs no rounding, such as 0, is exact.
+  claim every at in 0..4 {
+    (square_cm_read(result[at]) - cells[at] * size.cm * size.cm).abs() < 100 * 10_000
+  }
+
+  // Each figure that's rounded up comes ahead of each that isn't.
+  claim every up in 0..4, down in 0..4 {
+    (raised, kept) = (cells[up] * size.cm * size.cm, cells[down] * size.cm * size.cm)
+    if square_cm_read(result[up]) > raised and square_cm_read(result[down]) <= kept {
+      is_ahead(raised, up, kept, down)
+    }
+  }
+
+  shares = share_out([
+    square_cm(cells[0], size),
+    square_cm(cells[1], size),
+    square_cm(cells[2], size),
+    square_cm(cells[3], size),
+  ])
+  [written(shares[0]), written(shares[1]), written(shares[2]), written(shares[3])]
+}
+
+// On the largest map, even the hundredths are too many for an Int.
+type Large = i128 where it >= 0
+
+fn square_cm(cells: Int, size: CellSize) -> Large { i128(cells) * size.cm * size.cm }
+
+fn nearest_hundredths(exact: Large) -> Large {
+  exact.div_round(square_cm_per_hundredth, :half_up) else never
+}
+
+// Rounds each area down to hundredths, and gives one more to each of those that lost most, until
+// they add up to the rounded total.
+fn share_out(exact: [Large; 4]) -> [Large; 4] {
+  claim result[0] + result[1] + result[2] + result[3]
+    == (exact[0] + exact[1] + exact[2] + exact[3] + 500_000) / 1_000_000
+  claim every at in 0..4 { (result[at] * 1_000_000 - exact[at]).abs() < 1_000_000 }
+  claim every up in 0..4, down in 0..4 {
+    if result[up] * 1_000_000 > exact[up] and result[down] * 1_000_000 <= exact[down] {
+      is_ahead(exact[up], up, exact[down], down)
+    }
+  }
+
+  lost = arrays.map(exact, area => area % square_cm_per_hundredth)
+  missing = nearest_hundredths(lost[0] + lost[1] + lost[2] + lost[3])
+  arrays.map([0, 1, 2, 3], at => {
+    ahead = [0, 1, 2, 3].count(
+      other => lost[other] > lost[at] or (lost[other] == lost[at] and other < at)
+    )
+    exact[at] / square_cm_per_hundredth + Int(ahead < missing)
+  })
+}
+
+// decimal.text would write the same, but it has no claims about its digits.
+fn written(hundredths: Large) -> Text {
+  claim has_two_places(result) and square_cm_read(result) == hundredths * 1_000_000
+
   "{Int(hundredths / 100)}.{Int(hundredths % 100).zero_pad(2)}"
 }

@@ -35,3 +35,26 @@ test "any figure is the one that's worked out on paper" (cells: Cells, size: Cel
     expect figure(count, size) == model.hectares(count, size.cm)
   }
 }
+
+test "the missing hundredths go to those that lost most, and then to the earlier" {
+  for (cells, expected) in [
+    ([12_500_000, 12_500_000, 12_500_000, 12_500_000], "0.13 0.13 0.12 0.12"),
+    ([999_999, 999_999, 999_999, 999_999], "0.01 0.01 0.01 0.01"),
+    ([0, 0, 0, 499_999], "0.00 0.00 0.00 0.00"),
+    ([0, 200_000, 100_000, 200_000], "0.00 0.01 0.00 0.00"),
+    ([600_000, 600_001, 0, 5_000_000], "0.00 0.01 0.00 0.05"),
+  ] {
+    expect shared_figures(cells, CellSize { cm: 1 }).join(" ") == expected
+  }
+}
+
+type Quarter = Int where 0 <= it <= 1 << 58
+
+test "any four figures are the model's" (cells: [Quarter; 4], size: CellSize) {
+  for counts in [
+    arrays.map(cells, count => Int(count)),
+    arrays.map(cells, count => (1 << 58) - count),
+  ] {
+    expect shared_figures(counts, size)[..] == model.shared_hectares(counts, size.cm)
+  }
+}

@@ -253,32 +253,41 @@ fn measure_areas(take map: Store, corners: Corners, parcel: Polygon?) -> Areas {
 }
 
 fn print_totals(areas: Areas, cell_size: CellSize?) {
-  spec total = areas.meadow + areas.woodland + areas.wetland + areas.scrub
   claim Console.print.calls.size == 5
   claim before Console.print(line) {
     match Console.print.calls.size {
-      0 => line == "meadow {amount(areas.meadow, cell_size)}"
-      1 => line == "woodland {amount(areas.woodland, cell_size)}"
-      2 => line == "wetland {amount(areas.wetland, cell_size)}"
-      3 => line == "scrub {amount(areas.scrub, cell_size)}"
-      else => line == "total {amount(total, cell_size)}"
+      0 => line == "meadow {amounts(areas, cell_size)[0]}"
+      1 => line == "woodland {amounts(areas, cell_size)[1]}"
+      2 => line == "wetland {amounts(areas, cell_size)[2]}"
+      3 => line == "scrub {amounts(areas, cell_size)[3]}"
+      else => line == "total {amounts(areas, cell_size)[4]}"
     }
   }
 
-  for cover in Cover.all {
-    Console.print("{cover.name} {amount(areas.of(cover), cell_size)}")
-  }
-
-  // The total is rounded by itself, since a sum of rounded figures can be 0.02 hectare off.
-  Console.print("total {amount(areas.total(), cell_size)}")
+  shown = amounts(areas, cell_size)
+  for at, cover in Cover.all { Console.print("{cover.name} {shown[at]}") }
+  Console.print("total {shown[4]}")
 }
 
-fn amount(cells: Int, cell_size: CellSize?) -> Text {
-  claim if cell_size is none { result == "{cells}" }
-  claim if cell_size is some(size) { result == "{hectares.figure(cells, size)} ha" }
+// Each cover's amount, and then the total.
+fn amounts(areas: Areas, cell_size: CellSize?) -> [Text; 5] {
+  spec counts = [areas.meadow, areas.woodland, areas.wetland, areas.scrub]
+  spec sum = areas.meadow + areas.woodland + areas.wetland + areas.scrub
+  claim if cell_size is none {
+    result[4] == "{sum}" and every at in 0..4 { result[at] == "{counts[at]}" }
+  }
 
-  size = cell_size else return "{cells}"
-  "{hectares.figure(cells, size)} ha"
+  claim if cell_size is some(size) {
+    result[4] == "{hectares.figure(sum, size)} ha" and every at in 0..4 {
+      result[at] == "{hectares.shared_figures(counts, size)[at]} ha"
+    }
+  }
+
+  Areas { meadow, woodland, wetland, scrub } = areas
+  size = cell_size else return ["{meadow}", "{woodland}", "{wetland}", "{scrub}", "{areas.total()}"]
+
+  [a, b, c, d] = hectares.shared_figures([meadow, woodland, wetland, scrub], size)
+  ["{a} ha", "{b} ha", "{c} ha", "{d} ha", "{hectares.figure(areas.total(), size)} ha"]
 }
 
 fn print_patch(folder: Path, cell: Point, parcel: Polygon?) {
