@@ -29,7 +29,8 @@ follow the length of its boundaries, and not its area. A map can be up to 2^30 c
 A point is `X,Y`, counted east and south from the map's northwest corner. The corners of polygons
 and rectangles are on the lines between cells, from 0 to the side, so `0,0` and `2,3` enclose six
 cells. `patch` takes a cell, which is named by its northwest corner. `area` with no corners totals
-the whole map. `--help` lists the options.
+the whole map. `--help` lists the options. One that's given twice is refused, even with the same
+value, before anything is read or made.
 
 `--from` reads one or more rings from a file, or from standard input, with blank lines between them.
 A line with just a comma, like a spreadsheet's empty row, is blank too. A cell is painted if its

@@ -352,7 +352,7 @@ fn report(exit_code: u8, message: Str) -> u8 {
 }
 
 fn main() -> u8 {
-  command = cli.read<Command>("landcover") catch e { return cli.report(e) }
+  command = cli.read<Command>("landcover", reject_repeats: true) catch e { return cli.report(e) }
   run(command) catch failure {
     return match failure {
       OffTheMap(e) => report(2, "{e.point} is off the map, which is {e.side} cells on a side")
