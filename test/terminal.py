@@ -37,5 +37,24 @@ def paint_and_query():
 
 
 run("create", "m", "--side", "64")
-with paused("check m"):
-    paint_and_query()
+with open("parcel", "w") as file:
+    file.write("0,0 4,0 4,4 0,4 0,0\n")
+
+# Every command that opens a map, with an answer to print or a refusal.
+for command, exit_code in [
+    ("area m", 0),
+    ("area m 0,0 4,4 --cell-cm 100", 0),
+    ("area m --within parcel", 0),
+    ("area m 0,0 65,0", 2),
+    ("patch m 1,1", 0),
+    ("patch m 1,1 --within parcel", 0),
+    ("patch m 9,9 --within parcel", 2),
+    ("patches m meadow", 0),
+    ("patches m meadow --within parcel --at-least 2", 0),
+    ("paint m wetland 20,20 30,20 30,30", 0),
+    ("paint m wetland 20,20 30,20 30,65", 2),
+    ("create m --side 64", 1),
+    ("check m", 0),
+]:
+    with paused(command, exit_code):
+        paint_and_query()
