@@ -1,16 +1,18 @@
 // Reads a whole map, to find any damage and to account for every page.
 import bitset { BitSet }
 import ./free_list { FreeList }
+import ./grid { Side }
 import ./header { Header, PageCount }
 import ./pages { Damaged }
 import ./tree { Tree }
 
-pub data Summary { squares: Int = 0, tree_pages: Int = 0, free_pages: Int = 0 }
+pub data Summary { side: Side, squares: Int = 0, tree_pages: Int = 0, free_pages: Int = 0 }
 
-type Audit { page_count: PageCount, seen: BitSet, summary: Summary = Summary {} }
+type Audit { page_count: PageCount, seen: BitSet, summary: Summary }
 
 pub fn run(header: Header) -> Summary {
-  var audit = Audit { page_count: header.page_count, seen: BitSet.of([0]) }
+  summary = Summary { side: header.side }
+  var audit = Audit { page_count: header.page_count, seen: BitSet.of([0]), summary }
   audit.visit(header.root)
 
   var free = FreeList.new(header.free_list)

@@ -339,9 +339,9 @@ fn tally(patches: [Extent]) -> Text {
 }
 
 fn print_summary(folder: Path) {
-  map = store.open(folder)
-  summary = map.audit()
-  Console.print("side {map.header.side}")
+  // The map is closed again before anything is printed, so a slow reader can't hold up a paint.
+  summary = store.open(folder).audit()
+  Console.print("side {summary.side}")
   Console.print("squares {summary.squares}")
   Console.print("tree-pages {summary.tree_pages}")
   Console.print("free-pages {summary.free_pages}")
