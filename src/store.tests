@@ -50,6 +50,39 @@ test "a paint waits only for the queries that are ahead of it" (callers: Callers
   })
 }
 
+// Has the map to itself from the start, as a long paint does.
+fn hold_map(length: Duration) {
+  _lock = io.lock("m/")
+  _ = tasks.sleep(length)
+}
+
+// At `start`, makes this cell of the first row wetland.
+fn paint_cell(start: Duration, x: Int) {
+  _ = tasks.sleep(start)
+  _ = paint("m", [points([(x, 0), (x + 1, 0), (x + 1, 1), (x, 1)])], :wetland)
+}
+
+// Opens the map at `start`, keeps it for `length`, and says which cells of its first row are
+// wetland.
+fn query_row(start: Duration, length: Duration) -> List<Bool> {
+  _ = tasks.sleep(start)
+  map = open("m")
+  _ = tasks.sleep(length)
+  List.filled_by(8, x => map.areas(Rect.of_cell(Point { x, y: 0 })).wetland == 1)
+}
+
+test "a query waits for a waiting paint, though another query was waiting first" {
+  create("m", 8, :meadow, 256)
+  (_, _, _, row) = tasks.all(
+    () => hold_map(4s),
+    () => query_row(500ms, 1s),
+    () => paint_cell(1s, 0),
+    () => query_row(1500ms, 1s),
+  )
+
+  expect row[0]
+}
+
 test "queries still run side by side" {
   create("m", 8, :meadow, 256)
   first = open("m")
