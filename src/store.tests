@@ -83,6 +83,51 @@ test "a query waits for a waiting paint, though another query was waiting first"
   expect row[0]
 }
 
+test "a query sees every paint that started before it, whoever else is waiting" (
+  callers: Callers,
+  held: Seconds,
+) {
+  create("m", 8, :meadow, 256)
+  _ = tasks.all(
+    () => hold_map(Duration.from_seconds(held)),
+    () => {
+      tasks.map(List.filled_by(callers.size, at => at), at => {
+        Caller { start, query_length } = callers[at]
+        length = query_length else return paint_cell(Duration.from_seconds(start), at)
+        row = query_row(Duration.from_seconds(start), Duration.from_seconds(length))
+        for x, other in callers {
+          if other.query_length is none and other.start < start { expect row[x] }
+        }
+      })
+    },
+  )
+}
+
+// From `start`, takes a paint's turn again and again for two minutes, with a short rest between.
+fn keep_taking_turns(start: Duration) {
+  _ = tasks.sleep(start)
+  began = Clock.monotonic()
+  while Clock.monotonic() - began < 2m {
+    folder = io.Folder.open_to_edit("m")
+    held = lock(folder, folder.open_to_write(pages_name, create: false), shared: false)
+    _ = tasks.sleep(1s)
+    _ = take held
+    _ = tasks.sleep(100ms)
+  }
+}
+
+test "paints that keep overlapping don't keep a query out" {
+  create("m", 8, :meadow, 256)
+  began = Clock.monotonic()
+  _ = tasks.all(
+    () => tasks.map([0s, 200ms, 400ms], start => keep_taking_turns(start)),
+    () => {
+      _ = query_row(2s, 0s)
+      expect Clock.monotonic() - began < 90s
+    },
+  )
+}
+
 test "queries still run side by side" {
   create("m", 8, :meadow, 256)
   first = open("m")

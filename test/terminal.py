@@ -1,6 +1,7 @@
 #!/usr/bin/env python3
 """Paints with $PROGRAM while another command prints to a terminal that's paused, as by Ctrl-S."""
 import contextlib
+import fcntl
 import os
 import subprocess
 import termios
@@ -58,3 +59,11 @@ for command, exit_code in [
 ]:
     with paused(command, exit_code):
         paint_and_query()
+
+# A query that has waited for ten seconds says so. This lock stands for a long paint.
+folder = os.open("m", os.O_RDONLY)
+fcntl.flock(folder, fcntl.LOCK_EX)
+with paused("area m"):
+    time.sleep(11)
+    os.close(folder)
+    paint_and_query()
