@@ -25,7 +25,8 @@ None.
     `patches` finds. So its total matches `area`, and `patch` at a listed cell gives the listed
     size.
 13. A query answers from one state of the map, and prints nothing if it's refused or meets damage.
-14. A query doesn't hold the map while it waits for its parcel, or for its answer to be read.
+14. No query holds up a paint while it waits for its parcel or to print, or overtakes a paint that
+    was already waiting when the query started.
 15. The four lines that `area` prints add up exactly to its total, in cells or hectares. No figure in
     hectares is off by as much as 0.01, whatever the sizes of the map and its cells.
 
@@ -71,8 +72,9 @@ None.
 - A command keeps to the folder that it opened, even if that's moved or another takes its name. The
   folder may be reached through a link, but the files in it may not be links.
 - A journal has the permissions of the map's file.
-- Queries that start while a paint is waiting for the map wait for that paint, so they can't keep it
-  out. Waiting paints take their turns in no set order.
+- A query may also wait for paints that started after it, and see them, but not for ever.
+- A paint that's stopped as it waits, as by Ctrl-Z, holds up later queries, but not other paints.
+- A command that has waited ten seconds for the map says so on standard error.
 - Queries never write, even after a crash.
 - A header that's intact but out of date can't be told from an older copy of the map. `area` with no
   corners reads nothing else, so it gives the older totals.

@@ -103,8 +103,9 @@ covers that lost most, with ties to the earlier line. So four covers of 0.125 he
 ### Failures and copies
 It exits with 2 for a mistake in what it was asked, and with 1 if a file can't be read or written or
 the map is damaged. If it can't print its answer, it exits with 101, though a paint is still saved.
-Commands may run at the same time: a paint waits until it has the map to itself. A query
-doesn't hold the map while it waits for its parcel, or for its answer to be read.
+Commands may run at the same time: a paint waits until it has the map to itself, and a query waits
+for every paint that was already waiting. A query, including `check`, doesn't hold the map while it
+waits for its parcel, or for its answer to be read.
 
 If the disk fails just as a paint is committed, it exits with 1, and its message ends with `the
 polygon may have been saved, so run the same paint again`. The second run only counts the cells that
@@ -180,8 +181,9 @@ the free list, and makes sure that each page is in just one of them.
   says what can't be told from a sound journal.
 - That a journal is refused beside another file, if that one's header is intact, and that a command
   keeps to one map if its folder is moved or replaced.
-- That no page is lost or used twice, that commands at the same time act as if they took turns, and
-  that queries can't keep a paint waiting for ever, or while they wait for a pipe.
+- That no page is lost or used twice, and that commands at the same time act as if they took turns.
+- That a query doesn't overtake a waiting paint, or hold one up while it waits for a pipe or a paused
+  terminal, and that neither queries nor paints can keep the other kind waiting for ever.
 - That a list with no parcel reads no page twice, and that a parcel's queries don't read the rest of
   the map.
 - That sound requests succeed, reading the command line and a file of rings, the other messages and

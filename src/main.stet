@@ -14,6 +14,7 @@ import ./labels { Extent }
 import ./pages { Damaged, MapFull, PageSize, Pages }
 import ./polygon { Polygon, Ring }
 import ./store { NoMap, OffTheMap, OutsideParcel, Store }
+import ./turns
 
 // Keeps a map of land cover in a folder. A point is X,Y, counted in cells from the northwest.
 type Command =
@@ -85,7 +86,7 @@ Listing is cli.Cli { within as "--within FILE", at_least as "--at-least N" }
 type BadPolygon = not_a_point(position: Int) | not_closed(ring: Int) | too_few_corners
 
 // Queries never write. The commands create and paint are the only ways to change a file.
-claim never uses files except [files.read, store.lock, store.create, store.paint]
+claim never uses files except [files.read, turns.lock_to_query, store.create, store.paint]
 
 // No page of the tree or the free list is read without being compared with a checksum.
 claim never uses Pages except [pages.read_checked]

@@ -23,6 +23,7 @@ import ./scratch { Scratch }
 import ./survey
 import ./transaction { Transaction }
 import ./tree { Tree }
+import ./turns
 
 // A map that's open. No other run can change it until this is dropped.
 pub type Store { _lock: io.Lock, file: io.File, pending: Journal?, pub readonly header: Header }
@@ -59,22 +60,11 @@ pub fn create(path: Path, side: Side, cover: Cover, page_size: PageSize) {
 pub fn open(path: Path) -> Store {
   expect_map(path)
   folder = io.Folder.open_to_read(path)
-  open_locked(folder, lock(folder, folder.open(pages_name), shared: true))
+  open_locked(folder, turns.lock_to_query(folder, folder.open(pages_name)))
 }
 
 fn expect_map(path: Path) {
   if not io.exists("{path}/{pages_name}") { fail NoMap { folder: path.display() } }
-}
-
-// The folder's lock is what guards the map, but queries that overlap could share it for ever. So
-// each command waits for it while holding a lock on `gate`, the map's file. A paint that's waiting
-// there holds back the queries that come after it.
-fn lock(folder: io.Folder, take gate: io.File, shared: Bool) -> io.Lock {
-  // Queries use this too.
-  claim never uses files except [files.read, io.File.lock, io.Folder.lock]
-
-  gate.lock(shared: shared)
-  folder.lock(shared: shared)
 }
 
 fn open_locked(folder: io.Folder, take held: io.Lock) -> Store {
@@ -267,7 +257,7 @@ pub fn paint(path: Path, polygon: Polygon, cover: Cover) -> Painted {
 
   expect_map(path)
   folder = io.Folder.open_to_edit(path)
-  held = lock(folder, folder.open_to_write(pages_name, create: false), shared: false)
+  held = turns.lock_to_paint(folder, folder.open_to_write(pages_name, create: false))
   target = folder.open_to_write(pages_name, create: false)
   apply_journal(folder, target)
 

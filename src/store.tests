@@ -83,6 +83,18 @@ test "a query waits for a waiting paint, though another query was waiting first"
   expect row[0]
 }
 
+test "a query waits for both of two waiting paints" {
+  create("m", 8, :meadow, 256)
+  (_, _, _, row) = tasks.all(
+    () => hold_map(7s),
+    () => paint_cell(1s, 0),
+    () => paint_cell(each(1s, 1500ms), 1),
+    () => query_row(2s, 1s),
+  )
+
+  expect row[0] and row[1]
+}
+
 test "a query sees every paint that started before it, whoever else is waiting" (
   callers: Callers,
   held: Seconds,
@@ -109,7 +121,7 @@ fn keep_taking_turns(start: Duration) {
   began = Clock.monotonic()
   while Clock.monotonic() - began < 2m {
     folder = io.Folder.open_to_edit("m")
-    held = lock(folder, folder.open_to_write(pages_name, create: false), shared: false)
+    held = turns.lock_to_paint(folder, folder.open_to_write(pages_name, create: false))
     _ = tasks.sleep(1s)
     _ = take held
     _ = tasks.sleep(100ms)

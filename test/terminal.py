@@ -60,10 +60,15 @@ for command, exit_code in [
     with paused(command, exit_code):
         paint_and_query()
 
-# A query that has waited for ten seconds says so. This lock stands for a long paint.
+# A query says so once it has waited ten seconds, for the map or for a paint that's ahead of it.
+# This lock stands for a long paint.
 folder = os.open("m", os.O_RDONLY)
 fcntl.flock(folder, fcntl.LOCK_EX)
 with paused("area m"):
-    time.sleep(11)
-    os.close(folder)
-    paint_and_query()
+    painter = subprocess.Popen([PROGRAM, "paint", "m", "wetland", "40,40", "50,40", "50,50"])
+    time.sleep(0.5)
+    with paused("area m"):
+        time.sleep(14)
+        os.close(folder)
+        assert painter.wait(timeout=30) == 0
+        paint_and_query()

@@ -1,5 +1,6 @@
 #!/usr/bin/env python3
-"""Paints with $PROGRAM while a query waits on a pipe, for its parcel or for a reader."""
+"""Paints with $PROGRAM while a query waits: for its parcel, for a reader or for its turn."""
+import fcntl
 import os
 import subprocess
 import time
@@ -71,3 +72,19 @@ assert query.poll() is None
 listed += query.stdout.readlines()
 assert listed[:-1] == [f"1 at {x},{y} box {x},{y} {x + 1},{y + 1}\n" for x, y in spots]
 assert listed[-1] == "total 90000 in 90000 patches\n" and query.wait() == 0
+
+# Behind a long paint, which this lock stands for, each query sees the paints that came before it.
+folder = os.open("m", os.O_RDONLY)
+fcntl.flock(folder, fcntl.LOCK_EX)
+queries, painters = [start("area", "m", "0,0", "0,0", stdout=PIPE)], []
+for x in (10, 20, 30):
+    time.sleep(0.5)
+    corners = [f"{x - 10},0", f"{x},0", f"{x},10", f"{x - 10},10"]
+    painters.append(start("paint", "m", "wetland", *corners, stdout=PIPE))
+    time.sleep(1)
+    queries.append(start("area", "m", "0,0", f"{x},10", stdout=PIPE))
+time.sleep(0.5)
+os.close(folder)
+for count, query in enumerate(queries):
+    assert f"wetland {100 * count}\n" in query.communicate(timeout=30)[0]
+assert [painter.wait(timeout=30) for painter in painters] == [0, 0, 0]
