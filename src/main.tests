@@ -95,6 +95,18 @@ test "a corner past any edge is refused, and nothing is clipped" with scenarios 
   })
 }
 
+test "a rectangle that's off the map is refused by the first such corner that was typed"
+    with scenarios {
+  with_tool(() => {
+    _ = output("create m --side 64")
+    _ = output("create preserve --side 1024")
+    expect run_command("area m 65,0 0,5")
+      == failure(2, "65,0 is off the map, which is 64 cells on a side")
+    expect run_command("area preserve 1025,0 0,1030")
+      == failure(2, "1025,0 is off the map, which is 1024 cells on a side")
+  })
+}
+
 test "whatever fails, a map is made whole or not at all" with scenarios {
   with_tool(() => check_all_or_nothing("create m --side 8", reads: ["area m"]))
 }
