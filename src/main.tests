@@ -107,6 +107,27 @@ test "a rectangle that's off the map is refused by the first such corner that wa
   })
 }
 
+test "every command names the first corner given that's off the map" (corners: model.Corners)
+    with scenarios {
+  points: Ring = corners.map(((x, y)) => Point { x, y })
+  typed = points.map(point => "{point}")
+  with_tool(() => {
+    _ = output("create m --side 8")
+    write_rings("ring", [points])
+    for (command, count) in [
+      ("area m {typed[0]} {typed[1]}", 2),
+      ("paint m scrub {typed.join(" ")}", points.size),
+      ("paint m scrub --from ring", points.size),
+      ("area m --within ring", points.size),
+      ("patch m 9,9 --within ring", points.size),
+      ("patches m scrub --within ring", points.size),
+    ] {
+      off = points[..count].first_where(point => point.x > 8 or point.y > 8) else continue
+      expect run_command(command) == failure(2, "{off} is off the map, which is 8 cells on a side")
+    }
+  })
+}
+
 test "whatever fails, a map is made whole or not at all" with scenarios {
   with_tool(() => check_all_or_nothing("create m --side 8", reads: ["area m"]))
 }
