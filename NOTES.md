@@ -39,7 +39,8 @@ None.
 - A ring of just one corner doesn't repeat it, so it's refused as not closed.
 - A blank line may have any of Unicode's white space, also around its comma. `,,` isn't blank.
 - `corner N must be X,Y` counts the corners from the start of the input, through all its rings.
-- A polygon, a parcel or a rectangle with a corner off the map is refused, and not clipped.
+- A polygon, a parcel or a rectangle with a corner off the map is refused, and not clipped. The
+  message names the first such corner that was given.
 - A parcel is read before the map is opened, so a mistake in its file is reported first. A corner
   that's off the map is reported before a cell that's off the map or outside the parcel.
 - `--at-least` takes only digits, as a corner does, but any number of them.

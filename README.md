@@ -149,7 +149,7 @@ It applies to the map's header and pages, and to the pages that a query makes in
 About refusals and files:
 - A rectangle, a polygon, a parcel or a cell that's off the map is refused and never clipped, and
   none that's on the map is refused as being off it. A cell on the map is refused as outside a
-  parcel just when it is.
+  parcel just when it is. Which corner the message names is only tested.
 - A file's rings have to be closed. It's proved that each ring that's used ends with its first
   corner. That those are the file's own rings, and that one open ring stops them all, is only
   tested.

@@ -6,7 +6,7 @@ import system
 import unicode
 import ./census
 import ./cover { Areas, Cover }
-import ./grid { Point, Rect, Side }
+import ./grid { Point, Side }
 import ./header { NotAMap }
 import ./hectares { CellSize }
 import ./journal { DamagedJournal, ForeignJournal, MaybeSaved }
@@ -222,18 +222,17 @@ fn paint(folder: Path, polygon: Polygon, cover: Cover) {
   }
 }
 
-spec fn is_asked_for(rect: Rect, corners: [Point], side: Int) -> Bool {
-  if corners is [a, b] {
-    (rect.left, rect.right) == (min(a.x, b.x), max(a.x, b.x))
-      and (rect.top, rect.bottom) == (min(a.y, b.y), max(a.y, b.y))
+spec fn is_asked_for(a: Point, b: Point, corners: [Point], side: Int) -> Bool {
+  if corners is [first, second] {
+    a == first and b == second
   } else {
-    rect.left == 0 and rect.top == 0 and rect.right == side and rect.bottom == side
+    a.x == 0 and a.y == 0 and b.x == side and b.y == side
   }
 }
 
 fn print_areas(folder: Path, corners: Corners, parcel: Polygon?, cell_size: CellSize?) {
   // It prints the areas of the rectangle that was asked for, or else the whole map's.
-  claim before Store.areas(map, rect) { is_asked_for(rect, corners, map.header.side) }
+  claim before Store.areas(map, a, b) { is_asked_for(a, b, corners, map.header.side) }
   claim if succeeds and parcel is none {
     last Store.areas returned areas and print_totals(areas, cell_size) called
   }
@@ -250,7 +249,9 @@ fn print_areas(folder: Path, corners: Corners, parcel: Polygon?, cell_size: Cell
 
 fn measure_areas(take map: Store, corners: Corners, parcel: Polygon?) -> Areas {
   if parcel is some(rings) { return map.parcel_areas(rings) }
-  map.areas(if corners is [a, b] { Rect.between(a, b) } else { map.square().rect() })
+  if corners is [a, b] { return map.areas(a, b) }
+  side = map.header.side
+  map.areas(Point { x: 0, y: 0 }, Point { x: side, y: side })
 }
 
 fn print_totals(areas: Areas, cell_size: CellSize?) {

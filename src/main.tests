@@ -756,7 +756,7 @@ fn paint_both(stroke: Stroke, edit expected: Grid) {
 
 fn expect_same_as(expected: Grid) {
   _ = output("check m")
-  rect = Rect { left: 5, top: 9, right: 99, bottom: 128 }
+  rect = grid.Rect { left: 5, top: 9, right: 99, bottom: 128 }
   counts = Cover.all.map(cover => expected.count(cover, rect))
   expect output("area m 5,9 99,128") == totals(counts[0], counts[1], counts[2], counts[3])
   expect output("patch m 60,70") == "{expected.at(60, 70).name} {expected.patch_cells(60, 70)}\n"

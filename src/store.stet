@@ -100,7 +100,7 @@ fn Store.clip(self, parcel: Polygon, cover: Cover) -> Clipped {
   Clipped { map: self, scratch, root }
 }
 
-pub fn Store.square(self) -> Square { Square { x: 0, y: 0, side: @header.side } }
+fn Store.square(self) -> Square { Square { x: 0, y: 0, side: @header.side } }
 
 // The map's whole tree is on the shelf, and so is each page that has been loaded or saved.
 spec fn Store.is_read_from(self, shelf: Shelf) -> Bool {
@@ -111,9 +111,21 @@ spec fn Store.land(self, shelf: Shelf, cover: Cover, parcel: Polygon?) -> Land {
   Land { shelf, root: @header.root, side: @header.side, cover, parcel }
 }
 
-pub fn Store.areas(self, rect: Rect) -> Areas {
-  // A rectangle that runs off the map is refused, and no other is taken for one.
+// Totals the rectangle that has these opposite corners.
+pub fn Store.areas(self, a: Point, b: Point) -> Areas {
+  spec rect = Rect {
+    left: min(a.x, b.x),
+    top: min(a.y, b.y),
+    right: max(a.x, b.x),
+    bottom: max(a.y, b.y),
+  }
+
+  // A rectangle that runs off the map is refused, and no other is taken for one. The refusal names
+  // the first of the two corners that's off it.
   claim (fails OffTheMap(_)) == not @square().rect().encloses(rect)
+  claim if fails OffTheMap(e) {
+    e.point == if max(a.x, a.y) > @header.side { a } else { b }
+  }
 
   // The answer is for all of the rectangle, and each area is an exact count of its cells.
   claim if succeeds { result.total() == rect.cells() }
@@ -123,8 +135,9 @@ pub fn Store.areas(self, rect: Rect) -> Areas {
     }
   }
 
-  @check_corner(Point { x: rect.right, y: rect.bottom })
-  with Pages = self { survey.areas_in(@header.root, @square(), rect) }
+  @check_corner(a)
+  @check_corner(b)
+  with Pages = self { survey.areas_in(@header.root, @square(), Rect.between(a, b)) }
 }
 
 pub fn Store.parcel_areas(self, parcel: Polygon) -> Areas {

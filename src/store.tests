@@ -68,7 +68,7 @@ fn query_row(start: Duration, length: Duration) -> List<Bool> {
   _ = tasks.sleep(start)
   map = open("m")
   _ = tasks.sleep(length)
-  List.filled_by(8, x => map.areas(Rect.of_cell(Point { x, y: 0 })).wetland == 1)
+  List.filled_by(8, x => map.areas(Point { x, y: 0 }, Point { x: x + 1, y: 1 }).wetland == 1)
 }
 
 test "a query waits for a waiting paint, though another query was waiting first" {
