@@ -1,7 +1,10 @@
 # Notes
 
 ## Open questions
-None.
+- Is it acceptable that a journal left by an earlier version can, rarely, be damaged and look sound?
+  If its paint and an earlier one each left one cover everywhere, the earlier one's header can make
+  it, byte for byte, a sound journal of that other cover. It then opens, since sound journals must.
+  This version's journals have no such gap, and the next paint clears an old one away.
 
 ## Rules that must always hold
 1. A paint changes just the cells that are inside an odd number of its rings.
@@ -27,8 +30,8 @@ None.
 13. A query answers from one state of the map, and prints nothing if it's refused or meets damage.
 14. No query holds up a paint while it waits for its parcel or to print, or overtakes a paint that
     was already waiting when the query started.
-15. The four lines that `area` prints add up exactly to its total, in cells or hectares. No figure in
-    hectares is off by as much as 0.01, whatever the sizes of the map and its cells.
+15. The four lines that `area` prints add up exactly to its total, in cells or hectares. No figure
+    in hectares is off by as much as 0.01, whatever the sizes of the map and its cells.
 
 ## Other rules
 - A new map is all one cover: meadow, unless its maker chooses another.
@@ -67,8 +70,7 @@ None.
   damaged. It's refused as another copy's, or if it's the last paint's, the later paint is absent.
 - A journal that an earlier version left has no signature, and its checksum misses its headers. It's
   called damaged if its new header doesn't fit its pages. With an out-of-date old header, it's
-  refused as another copy's, unless it's already being copied into place, which that can't harm. If
-  its paint and an earlier one each left one cover everywhere, their headers may not be told apart.
+  refused as another copy's, unless the map already has the new one, and then it does no harm.
 - Earlier versions call this one's journals damaged, and leave them alone.
 - A command keeps to the folder that it opened, even if that's moved or another takes its name. The
   folder may be reached through a link, but the files in it may not be links.

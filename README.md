@@ -44,12 +44,13 @@ within another leaves a hole, like the pond in this wood:
     $ ./landcover paint preserve woodland --from wood
     3500 cells changed to woodland
 
-The rings' order, their direction and where each starts make no difference.
+The rings' order, their direction and where each starts make no difference. A ring that's listed
+twice cancels itself, and so does ground where two lots in one file overlap.
 
-Each of those rings has to end by repeating its first corner, or nothing is painted. That catches a
-file that's cut short, with one limit: if it's cut just where a ring has come back to its first
-corner, it can't be told from a whole file, and what's left is painted. Corners on the command line
-are one ring, which needn't be closed.
+Each of those rings has to end by repeating its first corner, or nothing is painted. That catches
+most files that are cut short. But one that's cut between rings, or inside a number, can look whole,
+as when `0,15` is cut to a first corner of `0,1`, and what's left is painted. Corners on the command
+line are one ring, which needn't be closed.
 
 ### A parcel's report
 `area`, `patch` and `patches` keep to a parcel if they're given `--within FILE`, or `--within -` for
@@ -97,23 +98,25 @@ corners are still counted in cells. With cells of 5 meters:
 
 The four lines add up to the total, which is rounded to two places from its exact count, with a half
 going up. Each cover is rounded down, and the hundredths that are still missing go one each to the
-covers that lost most, with ties to the earlier line. So four covers of 0.125 hectare are 0.13, 0.13,
-0.12 and 0.12, and a cover with no cells is always `0.00 ha`.
+covers that lost most, with ties to the earlier line. So four covers of 0.125 hectare are 0.13,
+0.13, 0.12 and 0.12, and a cover with no cells is always `0.00 ha`.
 
 ### Failures and copies
 It exits with 2 for a mistake in what it was asked, and with 1 if a file can't be read or written or
 the map is damaged. If it can't print its answer, it exits with 101, though a paint is still saved.
 Commands may run at the same time: a paint waits until it has the map to itself, and a query waits
 for every paint that was already waiting. A query, including `check`, doesn't hold the map while it
-waits for its parcel, or for its answer to be read.
+waits for its parcel, or for its answer to be read. Waiting paints land in no set order, so let one
+end before you correct it.
 
 If the disk fails just as a paint is committed, it exits with 1, and its message ends with `the
 polygon may have been saved, so run the same paint again`. The second run only counts the cells that
 were left to change, which may be none. Any other paint that exits with 1 or 2 has painted nothing.
 
-To copy a map, copy its whole folder to a new name while nothing is painting. Copying over an older
-copy can leave that one's `journal` behind, and the map is then refused until you remove it. Don't
-copy by hard links, since a paint changes the file in place.
+To copy a map, copy its whole folder to a new name while nothing is painting. Don't copy by hard
+links, since a paint changes the file in place. To restore a backup, remove the map's folder first.
+Copying over it can keep an interrupted paint, and isn't always refused. Never replace a map's files
+while a command runs.
 
 ## What's proved
 The proofs start once the command line and any file of rings have been read, and stop where the map
@@ -126,8 +129,8 @@ About the answers:
 - The cells that `area` counts add up to all of the rectangle or the parcel that was asked for, or
   the whole map. Without `--cell-cm`, it prints those counts.
 - With `--cell-cm`, it prints the total in hectares to the nearest hundredth, with a half going up,
-  and the four covers add up to exactly that. No figure is off by as much as 0.01 hectare. The covers
-  that are rounded up are those that would lose most, with ties to the earlier line.
+  and the four covers add up to exactly that. No figure is off by as much as 0.01 hectare. The
+  covers that are rounded up are those that would lose most, with ties to the earlier line.
 - `patches` sorts its patches largest first, with ties by first cell, and prints nothing until it
   has found them all. Printing that list is only tested, including which patches `--at-least` leaves
   out, and the sums for `smaller` and `total`.
@@ -182,8 +185,8 @@ the free list, and makes sure that each page is in just one of them.
 - That a journal is refused beside another file, if that one's header is intact, and that a command
   keeps to one map if its folder is moved or replaced.
 - That no page is lost or used twice, and that commands at the same time act as if they took turns.
-- That a query doesn't overtake a waiting paint, or hold one up while it waits for a pipe or a paused
-  terminal, and that neither queries nor paints can keep the other kind waiting for ever.
+- That a query doesn't overtake a waiting paint, or hold one up while it waits for a pipe or a
+  paused terminal, and that neither queries nor paints can keep the other kind waiting for ever.
 - That a list with no parcel reads no page twice, and that a parcel's queries don't read the rest of
   the map.
 - That sound requests succeed, reading the command line and a file of rings, the other messages and
