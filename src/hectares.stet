@@ -1,5 +1,4 @@
 // Turns counts of cells into hectares, to two decimal places.
-import arrays
 import ./grid { max_side }
 
 type Centimeters = Int where 1 <= it <= 10_000
@@ -117,14 +116,15 @@ fn share_out(exact: [Large; 4]) -> [Large; 4] {
     }
   }
 
-  lost = arrays.map(exact, area => area % square_cm_per_hundredth)
+  [share(exact, 0), share(exact, 1), share(exact, 2), share(exact, 3)]
+}
+
+fn share(exact: [Large; 4], at: Int) -> Large {
+  lost = exact.map(area => area % square_cm_per_hundredth)
   missing = nearest_hundredths(lost[0] + lost[1] + lost[2] + lost[3])
-  arrays.map([0, 1, 2, 3], at => {
-    ahead = [0, 1, 2, 3].count(
-      other => lost[other] > lost[at] or (lost[other] == lost[at] and other < at)
-    )
-    exact[at] / square_cm_per_hundredth + Int(ahead < missing)
-  })
+  ahead =
+    [0, 1, 2, 3].count(other => lost[other] > lost[at] or (lost[other] == lost[at] and other < at))
+  exact[at] / square_cm_per_hundredth + Int(ahead < missing)
 }
 
 // decimal.text would write the same, but it has no claims about its digits.

@@ -51,10 +51,9 @@ test "the missing hundredths go to those that lost most, and then to the earlier
 type Quarter = Int where 0 <= it <= 1 << 58
 
 test "any four figures are the model's" (cells: [Quarter; 4], size: CellSize) {
-  for counts in [
-    arrays.map(cells, count => Int(count)),
-    arrays.map(cells, count => (1 << 58) - count),
-  ] {
+  [a, b, c, d] = cells
+  most = 1 << 58
+  for counts in [[Int(a), b, c, d], [most - a, most - b, most - c, most - d]] {
     expect shared_figures(counts, size)[..] == model.shared_hectares(counts, size.cm)
   }
 }
