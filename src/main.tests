@@ -26,6 +26,23 @@ fn failure(exit_code: u8, message: Str) -> CommandResult {
   CommandResult { exit_code, stderr: "landcover: {message}\n" }
 }
 
+fn off_the_map(point: Str, side: Int) -> CommandResult {
+  failure(2, "{point} is off the map, which is {side} cells on a side")
+}
+
+fn too_few_corners() -> CommandResult { failure(2, "a polygon needs at least three corners") }
+
+fn damaged_page(number: Int) -> CommandResult {
+  failure(1, "the map is damaged: page {number} has the wrong checksum")
+}
+
+// Runs a command that has to be refused as a mistake, by a message whose first line has `saying`.
+fn expect_refusal(arguments: Str, saying: Str = "", input: Str = "") {
+  result = run_command(arguments, input: input)
+  expect result.exit_code == 2 and result.stdout == ""
+  expect result.stderr.lines()[0].contains(saying)
+}
+
 fn totals(meadow: Int, woodland: Int, wetland: Int, scrub: Int) -> Text {
   total = meadow + woodland + wetland + scrub
   "meadow {meadow}\nwoodland {woodland}\nwetland {wetland}\nscrub {scrub}\ntotal {total}\n"
@@ -48,10 +65,8 @@ test "mistakes are refused" with scenarios {
   with_tool(() => {
     expect output("create m --side 8") == ""
     expect run_command("create m --side 16") == failure(1, "\"m/pages\": it already exists")
-    expect run_command("area m 0,0 9,8")
-      == failure(2, "9,8 is off the map, which is 8 cells on a side")
-    expect run_command("patch m 0,8")
-      == failure(2, "0,8 is off the map, which is 8 cells on a side")
+    expect run_command("area m 0,0 9,8") == off_the_map("9,8", 8)
+    expect run_command("patch m 0,8") == off_the_map("0,8", 8)
     expect run_command("area nowhere") == failure(1, "there's no map in nowhere")
     for arguments in [
       "create n --side 12",
@@ -62,7 +77,7 @@ test "mistakes are refused" with scenarios {
       "patch m -1,1",
       "patch m 1,99999999999999999999",
     ] {
-      expect run_command(arguments).exit_code == 2
+      expect_refusal(arguments)
     }
 
     expect output("area m") == totals(64, 0, 0, 0)
@@ -85,12 +100,11 @@ test "a corner past any edge is refused, and nothing is clipped" with scenarios 
         "paint m scrub 0,0 {off} 8,0",
         "paint m scrub 0,0 8,0 {off}",
       ] {
-        expect run_command(command)
-          == failure(2, "{off} is off the map, which is 8 cells on a side")
+        expect run_command(command) == off_the_map(off, 8)
       }
     }
 
-    expect run_command("patch m 8,0").exit_code == 2
+    expect_refusal("patch m 8,0")
     expect pages_file() == empty and output("area m 8,8 0,0") == totals(64, 0, 0, 0)
   })
 }
@@ -100,16 +114,14 @@ test "a rectangle that's off the map is refused by the first such corner that wa
   with_tool(() => {
     _ = output("create m --side 64")
     _ = output("create preserve --side 1024")
-    expect run_command("area m 65,0 0,5")
-      == failure(2, "65,0 is off the map, which is 64 cells on a side")
-    expect run_command("area preserve 1025,0 0,1030")
-      == failure(2, "1025,0 is off the map, which is 1024 cells on a side")
+    expect run_command("area m 65,0 0,5") == off_the_map("65,0", 64)
+    expect run_command("area preserve 1025,0 0,1030") == off_the_map("1025,0", 1024)
   })
 }
 
 test "every command names the first corner given that's off the map" (corners: model.Corners)
     with scenarios {
-  points: Ring = corners.map(((x, y)) => Point { x, y })
+  points = model.ring_of(corners)
   typed = points.map(point => "{point}")
   with_tool(() => {
     _ = output("create m --side 8")
@@ -123,7 +135,7 @@ test "every command names the first corner given that's off the map" (corners: m
       ("patches m scrub --within ring", points.size),
     ] {
       off = points[..count].first_where(point => point.x > 8 or point.y > 8) else continue
-      expect run_command(command) == failure(2, "{off} is off the map, which is 8 cells on a side")
+      expect run_command(command) == off_the_map("{off}", 8)
     }
   })
 }
@@ -143,10 +155,9 @@ test "a painted polygon is there for the next command" with scenarios {
     expect output("patch m 7,0") == "scrub 21\n"
     expect output("patch m 7,7") == "scrub 10\n"
 
-    expect run_command("paint m scrub 0,0 9,0 0,8")
-      == failure(2, "9,0 is off the map, which is 8 cells on a side")
-    expect run_command("paint m scrub 0,0 8,8").exit_code == 2
-    expect run_command("paint m tarmac 0,0 8,0 8,8").exit_code == 2
+    expect run_command("paint m scrub 0,0 9,0 0,8") == off_the_map("9,0", 8)
+    expect_refusal("paint m scrub 0,0 8,8")
+    expect_refusal("paint m tarmac 0,0 8,0 8,8")
     expect run_command("paint n scrub 0,0 8,0 8,8") == failure(1, "there's no map in n")
     expect output("area m") == totals(24, 0, 9, 31)
   })
@@ -161,10 +172,9 @@ test "corners can come from a file or from standard input" with scenarios {
     command = "paint m wetland --from -"
     expect run_command(command, input: "0,0 2,0 2,2 0,2 0,0").stdout
       == "4 cells changed to wetland\n"
-    expect run_command(command, input: "0,0 2;0 2,2")
-      == failure(2, "corner 2 must be X,Y, on the map")
-    expect run_command(command) == failure(2, "a polygon needs at least three corners")
-    expect run_command("paint m wetland 0,0 8,0 8,8 --from corners").exit_code == 2
+    expect run_command(command, input: "0,0 2;0 2,2") == not_a_point(2)
+    expect run_command(command) == too_few_corners()
+    expect_refusal("paint m wetland 0,0 8,0 8,8 --from corners")
     expect output("area m") == totals(27, 0, 4, 33)
   })
 }
@@ -201,16 +211,16 @@ test "a mistake in any ring paints none of them" with scenarios {
   with_tool(() => {
     _ = output("create m --side 8")
     empty = pages_file()
-    for (input, message) in [
-      ("{square}\n\n5,5 9,5 5,8 5,5", "9,5 is off the map, which is 8 cells on a side"),
-      ("5,5 5,9 8,5 5,5\n\n{square}", "5,9 is off the map, which is 8 cells on a side"),
-      ("{square}\n\n5,5 8;5 5,8 5,5", "corner 7 must be X,Y, on the map"),
-      ("{square}\n,,\n{square}", "corner 6 must be X,Y, on the map"),
-      ("{square} , {square}", "corner 6 must be X,Y, on the map"),
-      ("{square}\n\n5,5 5,5", "a polygon needs at least three corners"),
-      ("\n \r\n,\n", "a polygon needs at least three corners"),
+    for (input, expected) in [
+      ("{square}\n\n5,5 9,5 5,8 5,5", off_the_map("9,5", 8)),
+      ("5,5 5,9 8,5 5,5\n\n{square}", off_the_map("5,9", 8)),
+      ("{square}\n\n5,5 8;5 5,8 5,5", not_a_point(7)),
+      ("{square}\n,,\n{square}", not_a_point(6)),
+      ("{square} , {square}", not_a_point(6)),
+      ("{square}\n\n5,5 5,5", too_few_corners()),
+      ("\n \r\n,\n", too_few_corners()),
     ] {
-      expect run_command("paint m scrub --from -", input: input) == failure(2, message)
+      expect run_command("paint m scrub --from -", input: input) == expected
       expect pages_file() == empty
     }
   })
@@ -228,13 +238,7 @@ table Layout | space: Str | gap: Str {
 data DrawnRing { corners: model.Corners, layout: Layout }
 type Drawing = List<DrawnRing> where 1 <= it.size <= 4
 
-fn DrawnRing.points(self) -> Ring { @corners.map(((x, y)) => Point { x, y }) }
-
-// It ends by repeating its first corner.
-fn DrawnRing.text(self) -> Text {
-  points = @points()
-  (points + [points[0]]).map(point => "{point}").join(@layout.space)
-}
+fn DrawnRing.text(self) -> Text { ring_text(model.ring_of(@corners), @layout.space) }
 
 fn file_of(drawing: [DrawnRing]) -> Text {
   drawing.map(ring => ring.text() + ring.layout.gap).join("")
@@ -259,7 +263,7 @@ test "a file paints just the cells that are inside an odd number of its rings" (
   drawing: Drawing,
   before_first: Layout?,
 ) with scenarios {
-  rings = drawing.map(ring => ring.points())
+  rings = drawing.map(ring => model.ring_of(ring.corners))
   expected = small_cells().filter(cell => model.is_painted(rings, cell.x, cell.y))
   with_tool(() => {
     _ = output("create m --side {small_side} --page-size 256")
@@ -267,6 +271,10 @@ test "a file paints just the cells that are inside an odd number of its rings" (
     expect output("paint m scrub --from rings") == changed_to(:scrub, expected.size)
     expect scrub_cells() == expected
   })
+}
+
+fn not_a_point(corner: Int) -> CommandResult {
+  failure(2, "corner {corner} must be X,Y, on the map")
 }
 
 fn not_closed(ring: Int) -> CommandResult {
@@ -289,8 +297,7 @@ test "files of rings are painted or refused in turn, and corners as arguments ne
     expect run_command("paint m woodland --from -", input: wood_with_ponds).exit_code == 0
     expect run_command(command, input: "0,0 8,0 8,8 0,8 0,0\n\n\n20,20 30,20 30,30\n")
       == not_closed(2)
-    expect run_command(command, input: "0,0 8,0 8,8 0,8 0,0\n\n1,1 5,5 1,1\n")
-      == failure(2, "a polygon needs at least three corners")
+    expect run_command(command, input: "0,0 8,0 8,8 0,8 0,0\n\n1,1 5,5 1,1\n") == too_few_corners()
 
     rows = "\n0,0\n0,0\n4,0\n4,4\n0,4\n0,0\n,\n2,2\n2,6\n6,6\n6,2\n2,2\n \n\n"
       + "60,60\n64,60\n64,64\n60,60"
@@ -340,7 +347,7 @@ test "a ring that's cut at any byte changes nothing, unless it has come back to 
 
       expect result.exit_code == 2 and files_in("m") == [empty, none, none]
       if is_back {
-        expect result == failure(2, "a polygon needs at least three corners")
+        expect result == too_few_corners()
       } else if Point.read(last) is not none {
         expect result == not_closed(earlier.size + 1)
       }
@@ -475,6 +482,13 @@ fn paint_into_journal(arguments: Str, progress: Progress) {
   painted = run_command(arguments)
   set_disk_fault(:ok)
   expect painted.exit_code == 0 and painted.stderr.contains("still in the journal")
+}
+
+// No command only applies a journal. But a paint does so before it looks at its polygon, so one
+// that's off the map applies the journal and paints nothing.
+fn apply_journal() {
+  expect_refusal("paint m scrub 0,0 {grid.max_side},0 0,1", saying: "is off the map")
+  expect read_file_bytes("m/journal") is none
 }
 
 // Makes a busy map, and leaves the polygon `grow` in its journal.
@@ -709,9 +723,7 @@ fn record_history(options: Str, paints: [Text]) -> List<Step> {
     before = pages_file()
     paint_into_journal(paint, :not_begun)
     journal = journal_file()
-
-    // This applies the journal, and is then refused.
-    expect run_command("paint m scrub 0,0 999,0 0,1").exit_code == 2
+    apply_journal()
     answers = queries.map(query => output(query))
     steps.push(Step { before, journal, after: pages_file(), answers })
   }
@@ -746,7 +758,7 @@ test "a journal only counts beside the file from just before or after its paint"
   })
 }
 
-fn paint_both(stroke: Stroke, edit expected: Grid) {
+fn paint_map_and_model(stroke: Stroke, edit expected: Grid) {
   before = copy expected.cells
   expected.paint(stroke)
   var changed = 0
@@ -768,7 +780,7 @@ test "a map on disk stays sound, and agrees with the model, through many polygon
     _ = output("create m --side {model.side} --page-size 256")
     var expected = Grid {}
     for stroke in strokes {
-      paint_both(stroke, edit expected)
+      paint_map_and_model(stroke, edit expected)
       expect_same_as(expected)
     }
   })
@@ -808,7 +820,7 @@ test "a map and a journal from the first version can be read and painted" with s
         "side 128\nsquares 1312\ntree-pages 7\nfree-pages 5\n"
       }
 
-    paint_both(golden_strokes[1], edit expected)
+    paint_map_and_model(golden_strokes[1], edit expected)
     expect_same_as(expected)
   })
 }
@@ -831,7 +843,7 @@ test "an unsigned journal is read and applied, and differs only at its ends" wit
 
     write_file("m/journal", golden_unsigned_journal)
     expect queries.map(query => output(query)) == answers
-    expect run_command("paint m scrub 0,0 999,0 0,1").exit_code == 2
+    apply_journal()
     expect files_in("m") == [copy golden_pages_after, none, none]
   })
 }
@@ -889,7 +901,7 @@ test "a paint over a damaged page fails and changes nothing, or the page was fre
         if result.exit_code == 0 {
           expect result.stdout == printed and pages_file() == painted
         } else {
-          expect result == failure(1, "the map is damaged: page {number} has the wrong checksum")
+          expect result == damaged_page(number)
           expect pages_file() == damaged and read_file_bytes("m/journal") is none
           refused.add(number)
         }
@@ -906,12 +918,7 @@ test "a damaged journal stops every command, and isn't applied or removed" with 
     damaged[100] ^= 1
     write_file("m/pages", golden_pages)
     write_file("m/journal", damaged)
-    for command in queries + [Edit.touch.arguments] {
-      expect run_command(command)
-        == failure(1, "the map is damaged: its journal has the wrong checksum")
-    }
-
-    expect pages_file() == golden_pages and read_file_bytes("m/journal") == damaged
+    expect_damaged_journal(queries + [Edit.touch.arguments])
   })
 }
 
@@ -1025,7 +1032,7 @@ test "check finds a damaged page that a query doesn't need" with scenarios {
     write_file("m/pages", bytes)
     expect output("area m") == totals(15, 0, 0, 1)
     for command in ["check m", "paint m wetland 0,0 4,0 0,4"] {
-      expect run_command(command) == failure(1, "the map is damaged: page 1 has the wrong checksum")
+      expect run_command(command) == damaged_page(1)
     }
 
     expect pages_file() == bytes and read_file_bytes("m/journal.draft") is none
@@ -1064,8 +1071,7 @@ test "a parcel's areas" with scenarios {
     write_file("nothing", "0,0 9,9 4,4 0,0")
     expect output("area big --within nothing") == totals(0, 0, 0, 0)
 
-    both = run_command("area big 0,0 4,4 --within parcel")
-    expect both.exit_code == 2 and both.stdout == "" and both.stderr.contains("not both")
+    expect_refusal("area big 0,0 4,4 --within parcel", saying: "not both")
   })
 }
 
@@ -1082,20 +1088,24 @@ test "a patch keeps to its parcel" with scenarios {
     }
 
     expect run_command("patch big 1073741824,0 --within parcel")
-      == failure(2, "1073741824,0 is off the map, which is 1073741824 cells on a side")
+      == off_the_map("1073741824,0", 1073741824)
   })
 }
 
+// A ring as a file has it, which ends by repeating its first corner.
+fn ring_text(ring: Ring, space: Str = " ") -> Text {
+  (ring + [ring[0]]).map(corner => "{corner}").join(space)
+}
+
 fn write_rings(name: Str, rings: [Ring]) {
-  lines = rings.map(ring => (ring + [ring[0]]).map(corner => "{corner}").join(" "))
-  write_file(name, lines.join("\n\n"))
+  write_file(name, rings.map(ring => ring_text(ring)).join("\n\n"))
 }
 
 // Paints a new map on disk, whose pages are as small as they can be, and returns its model.
 fn make_scattered_map(seed: Size) -> Grid {
   _ = output("create m --side {model.side} --page-size 256")
   var expected = Grid {}
-  for stroke in scattered_strokes(seed, seed % 6) { paint_both(stroke, edit expected) }
+  for stroke in scattered_strokes(seed, seed % 6) { paint_map_and_model(stroke, edit expected) }
   expected
 }
 
@@ -1168,8 +1178,7 @@ test "--at-least takes any whole number from 1, and always sums the rest" with s
     expect output("patches big wetland --at-least 3")
       == lines(["smaller 0 in 0 patches", "total 0 in 0 patches"])
     for least in ["0", "00", "-1", "1.5", "1e3", "1,000", "ten", ""] {
-      refusal = run_command("patches big scrub --at-least={least}")
-      expect refusal.exit_code == 2 and refusal.stdout == ""
+      expect_refusal("patches big scrub --at-least={least}")
     }
   })
 }
@@ -1235,8 +1244,7 @@ test "a parcel's queries don't read the pages of other ground, so damage there d
       if results == answers { continue }
       refusals += 1
       for index, result in results {
-        expect result == answers[index]
-          or result == failure(1, "the map is damaged: page {at / 256} has the wrong checksum")
+        expect result == answers[index] or result == damaged_page(at / 256)
       }
     }
 
@@ -1260,9 +1268,9 @@ test "a parcel is refused just as a polygon to paint is" with scenarios {
         "{square}\n\n5,5 9,5 5,8 5,5",
         "5,5 5,9 8,5 5,5\n\n{square}",
       ] {
-        refusal = run_command("paint m scrub --from -", input: input)
-        expect refusal.exit_code == 2 and refusal.stdout == ""
-        expect run_command("{query} --within -", input: input) == refusal
+        expect_refusal("paint m scrub --from -", input: input)
+        expect run_command("{query} --within -", input: input)
+          == run_command("paint m scrub --from -", input: input)
       }
 
       expect run_command("{query} --within lost") == run_command("paint m scrub --from lost")
@@ -1377,9 +1385,7 @@ test "--cell-cm takes only the digits of a number from 1 to 10000" with scenario
     for cm in too_large
         + ["0", "00", "-1", "+5", "1.5", "10.0", "1e3", "1,000", "1_0", "5cm", "٥", ""] {
       for command in ["area m --cell-cm {cm}", "area nowhere --within lost --cell-cm={cm}"] {
-        refusal = run_command(command)
-        expect refusal.exit_code == 2 and refusal.stdout == ""
-        expect refusal.stderr.lines()[0].contains("--cell-cm")
+        expect_refusal(command, saying: "--cell-cm")
       }
     }
   })
@@ -1395,8 +1401,7 @@ test "only area takes --cell-cm, and its other refusals are the same with it" wi
       "patches m meadow",
       "check m",
     ] {
-      refusal = run_command("{command} --cell-cm 10")
-      expect refusal.exit_code == 2 and refusal.stdout == ""
+      expect_refusal("{command} --cell-cm 10")
     }
 
     for command in [
@@ -1408,8 +1413,8 @@ test "only area takes --cell-cm, and its other refusals are the same with it" wi
       "area m --within -",
       "area m 0,0 4,4 --within field",
     ] {
-      refusal = run_command(command)
-      expect refusal.exit_code != 0 and run_command("{command} --cell-cm 10") == refusal
+      without = run_command(command)
+      expect without.exit_code != 0 and run_command("{command} --cell-cm 10") == without
     }
   })
 }
@@ -1425,9 +1430,7 @@ test "an option that's given twice is refused, and nothing is painted" with scen
       ("area m --within a --within b", "--within"),
       ("area m --cell-cm=100 --cell-cm 100", "--cell-cm"),
     ] {
-      refusal = run_command(command)
-      expect refusal.exit_code == 2 and refusal.stdout == ""
-      expect refusal.stderr.lines()[0].contains("{option} was given twice")
+      expect_refusal(command, saying: "{option} was given twice")
     }
 
     expect files_in("m") == [empty, none, none]
@@ -1449,9 +1452,10 @@ test "every option's repeat is refused before anything is read or made" with sce
       ("patches nowhere scrub", "--at-least", "2"),
     ] {
       for (first, second) in [(" ", " "), (" ", "="), ("=", " "), ("=", "=")] {
-        refusal = run_command("{command} {option}{first}{value} {option}{second}{value}")
-        expect refusal.exit_code == 2 and refusal.stdout == ""
-        expect refusal.stderr.lines()[0].contains("{option} was given twice")
+        expect_refusal(
+          "{command} {option}{first}{value} {option}{second}{value}",
+          saying: "{option} was given twice",
+        )
       }
     }
 

@@ -12,6 +12,8 @@ pub type Corners = List<(SmallLine, SmallLine)> where it.size >= 3
 
 pub fn points(corners: [(Int, Int)]) -> Ring { corners.map(((x, y)) => Point { x, y }) }
 
+pub fn ring_of(corners: Corners) -> Ring { points(corners.map(((x, y)) => (Int(x), Int(y)))) }
+
 // Counts the edges that are strictly east of the cell's center, where the code counts the others.
 fn is_inside(corners: [Point], x: Int, y: Int) -> Bool {
   var inside = false

@@ -51,8 +51,7 @@ test "rings that are nested, apart, overlapping or the same" {
 }
 
 test "every cell agrees with the model" (first: Corners, others: List<Corners>) {
-  polygon: Polygon =
-    ([first] + others).map(corners => points(corners.map(((x, y)) => (Int(x), Int(y)))))
+  polygon: Polygon = ([first] + others).map(corners => model.ring_of(corners))
   for y in 0..small_side {
     for x in 0..small_side {
       expect covers(polygon, small_side, x, y) == model.is_painted(polygon, x, y)
