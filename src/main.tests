@@ -1,11 +1,28 @@
-// These tests run the real main on a simulated machine.
+// These tests run the real main on a simulated machine, through an ordinary day's work. Those in
+// end_to_end/ do the same for one rule each.
 import crc
 import sim
-import ./model { Grid, Spot, Stroke, scattered_parcel, scattered_strokes, small_side }
 import server/scenarios {
   CommandResult, check_all_or_nothing, check_concurrent, main_host, power_loss, read_file_bytes,
   remove_file, run_command, set_disk_fault, write_file,
 }
+import ./end_to_end/helpers/commands {
+  changed_to, damaged_page, expect_refusal, failure, not_a_point, not_closed, off_the_map, output,
+  paint_command, ring_text, too_few_corners, totals, write_rings,
+}
+import ./end_to_end/helpers/interrupted {
+  Progress, apply_journal, expect_damaged_journal, foreign_journal, leave_journal,
+  paint_into_journal, record_history, varied_history,
+}
+import ./end_to_end/helpers/maps {
+  Edit, after_grow, after_grow_and_touch, after_touch, checked_areas, expect_same_as, file_names,
+  files_in, holed_parcel, journal_file, make_busy_map, make_preserve, make_scattered_map,
+  pages_file, paint_map_and_model, queries,
+}
+import ./golden {
+  golden_journal, golden_pages, golden_pages_after, golden_strokes, golden_unsigned_journal,
+}
+import ./model { Grid, Spot, scattered_parcel, scattered_strokes, small_side }
 
 // Every test has the parcel `field`, which has a hole, and fits on a map of 64 cells a side.
 fn with_tool(scene: fn()) {
@@ -13,39 +30,6 @@ fn with_tool(scene: fn()) {
     write_file("field", "3,1 64,4 50,61 1,40 3,1\n\n20,9 30,9 25,35 20,9\n")
     scene()
   })
-}
-
-// Runs a command that has to succeed, and returns what it prints.
-fn output(arguments: Str) -> Text {
-  result = run_command(arguments)
-  expect result.exit_code == 0 and result.stderr == ""
-  result.stdout
-}
-
-fn failure(exit_code: u8, message: Str) -> CommandResult {
-  CommandResult { exit_code, stderr: "landcover: {message}\n" }
-}
-
-fn off_the_map(point: Str, side: Int) -> CommandResult {
-  failure(2, "{point} is off the map, which is {side} cells on a side")
-}
-
-fn too_few_corners() -> CommandResult { failure(2, "a polygon needs at least three corners") }
-
-fn damaged_page(number: Int) -> CommandResult {
-  failure(1, "the map is damaged: page {number} has the wrong checksum")
-}
-
-// Runs a command that has to be refused as a mistake, by a message whose first line has `saying`.
-fn expect_refusal(arguments: Str, saying: Str = "", input: Str = "") {
-  result = run_command(arguments, input: input)
-  expect result.exit_code == 2 and result.stdout == ""
-  expect result.stderr.lines()[0].contains(saying)
-}
-
-fn totals(meadow: Int, woodland: Int, wetland: Int, scrub: Int) -> Text {
-  total = meadow + woodland + wetland + scrub
-  "meadow {meadow}\nwoodland {woodland}\nwetland {wetland}\nscrub {scrub}\ntotal {total}\n"
 }
 
 test "a new map is all one cover" with scenarios {
@@ -255,10 +239,6 @@ fn scrub_cells() -> List<Point> {
   })
 }
 
-fn changed_to(cover: Cover, cells: Int) -> Text {
-  "{cells} {if cells == 1 { "cell" } else { "cells" }} changed to {cover.name}\n"
-}
-
 test "a file paints just the cells that are inside an odd number of its rings" (
   drawing: Drawing,
   before_first: Layout?,
@@ -271,14 +251,6 @@ test "a file paints just the cells that are inside an odd number of its rings" (
     expect output("paint m scrub --from rings") == changed_to(:scrub, expected.size)
     expect scrub_cells() == expected
   })
-}
-
-fn not_a_point(corner: Int) -> CommandResult {
-  failure(2, "corner {corner} must be X,Y, on the map")
-}
-
-fn not_closed(ring: Int) -> CommandResult {
-  failure(2, "ring {ring} isn't closed: it must end with its first corner")
 }
 
 test "a file that's cut short is refused" with scenarios {
@@ -355,31 +327,6 @@ test "a ring that's cut at any byte changes nothing, unless it has come back to 
   })
 }
 
-// Makes a map with a few pages in its tree, and a few that are free.
-fn make_busy_map() {
-  _ = output("create m --side 64 --page-size 256")
-  _ = output("paint m woodland 1,1 63,9 5,30 60,62 3,50")
-  _ = output("paint m wetland 0,31 64,31 64,64 0,64")
-}
-
-const queries: List<Text> = [
-  "area m",
-  "area m 3,3 61,45",
-  "area m --within field",
-  "patch m 63,0",
-  "patch m 60,5 --within field",
-  "patches m meadow",
-  "patches m woodland --within field",
-  "check m",
-]
-
-// Polygons that make the file grow, rewrite one path of it, and free every page.
-table Edit | arguments: Str {
-  grow     | "paint m scrub 0,0 64,5 2,20 63,40 1,63 30,3"
-  touch    | "paint m scrub 9,9 10,9 10,10 9,10"
-  clear    | "paint m scrub 0,0 64,0 64,64 0,64"
-}
-
 test "whatever fails, a polygon is complete or absent" with scenarios {
   arguments = each(Edit.all).arguments
   with_tool(() => {
@@ -387,17 +334,6 @@ test "whatever fails, a polygon is complete or absent" with scenarios {
     check_all_or_nothing(arguments, reads: queries)
   })
 }
-
-// The whole map's areas, once `check` has found that every page agrees with them.
-fn checked_areas() -> Text {
-  _ = output("check m")
-  output("area m")
-}
-
-// The busy map's areas after some of the edits.
-const after_touch = totals(1056, 927, 2112, 1)
-const after_grow = totals(906, 694, 1214, 1282)
-const after_grow_and_touch = totals(906, 693, 1214, 1283)
 
 test "whatever stops a paint, the next one keeps its polygon if that was committed" with scenarios {
   with_tool(() => {
@@ -471,38 +407,6 @@ test "a paint may have been saved if its journal doesn't read back after the com
       }
     }
   })
-}
-
-// How far a paint got with copying its journal into place.
-type Progress = not_begun | halfway | not_synced
-
-fn paint_into_journal(arguments: Str, progress: Progress) {
-  // A commit takes three syncs, and there's one more before the copy.
-  set_disk_fault(:error_after(if progress is :not_begun { 3 } else { 4 }))
-  painted = run_command(arguments)
-  set_disk_fault(:ok)
-  expect painted.exit_code == 0 and painted.stderr.contains("still in the journal")
-}
-
-// No command only applies a journal. But a paint does so before it looks at its polygon, so one
-// that's off the map applies the journal and paints nothing.
-fn apply_journal() {
-  expect_refusal("paint m scrub 0,0 {grid.max_side},0 0,1", saying: "is off the map")
-  expect read_file_bytes("m/journal") is none
-}
-
-// Makes a busy map, and leaves the polygon `grow` in its journal.
-fn leave_journal(progress: Progress) {
-  make_busy_map()
-  before = pages_file()
-  paint_into_journal(Edit.grow.arguments, progress)
-
-  copied = pages_file()
-  expect if progress is :not_begun { copied == before } else { copied.size > before.size }
-  if progress is :halfway {
-    torn_at = before.size / 2 + 7
-    write_file("m/pages", concat([copied[..torn_at], before[torn_at..]]))
-  }
 }
 
 test "whatever fails as a journal is recovered, its polygon stays" with scenarios {
@@ -584,12 +488,6 @@ test "two commands at once act as if one ran after the other" with scenarios {
   })
 }
 
-const file_names: List<Text> = ["pages", "journal", "journal.draft"]
-
-fn files_in(folder: Str) -> List<List<u8>?> {
-  file_names.map(name => read_file_bytes("{folder}/{name}"))
-}
-
 fn put_files(folder: Str, files: [List<u8>?]) {
   for at, name in file_names {
     write_file("{folder}/{name}", files[at] else panic("it has every file"))
@@ -650,8 +548,6 @@ test "freed pages are used again" with scenarios {
   })
 }
 
-fn pages_file() -> List<u8> { read_file_bytes("m/pages") else panic("the map was made") }
-
 test "a polygon that the file has no room for is read from the journal until there is"
     with scenarios {
   with_tool(() => {
@@ -685,15 +581,6 @@ test "a new map isn't made beside another map's journal" with scenarios {
   })
 }
 
-fn journal_file() -> List<u8> { read_file_bytes("m/journal") else panic("one was left") }
-
-fn foreign_journal() -> CommandResult {
-  failure(
-    1,
-    "the journal is for another copy of the map: to keep the file pages, remove the journal",
-  )
-}
-
 test "a backup that still has the journal of an earlier backup isn't turned back" with scenarios {
   with_tool(() => {
     leave_journal(:not_begun)
@@ -706,29 +593,6 @@ test "a backup that still has the journal of an earlier backup isn't turned back
     remove_file("backup/journal")
     expect output("area backup") == after_grow_and_touch
   })
-}
-
-fn paint_command(stroke: Stroke) -> Text {
-  "paint m {stroke.cover.name} {stroke.ring().map(at => "{at}").join(" ")}"
-}
-
-// The files of one paint, and what the queries said after it.
-data Step { before: List<u8>, journal: List<u8>, after: List<u8>, answers: List<Text> }
-
-fn record_history(options: Str, paints: [Text]) -> List<Step> {
-  remove_file("m/pages")
-  _ = output("create m {options}")
-  var steps = List<Step>()
-  for paint in paints {
-    before = pages_file()
-    paint_into_journal(paint, :not_begun)
-    journal = journal_file()
-    apply_journal()
-    answers = queries.map(query => output(query))
-    steps.push(Step { before, journal, after: pages_file(), answers })
-  }
-
-  steps
 }
 
 // The small edits leave the number of pages as it was, and the other maps have another page size
@@ -758,22 +622,6 @@ test "a journal only counts beside the file from just before or after its paint"
   })
 }
 
-fn paint_map_and_model(stroke: Stroke, edit expected: Grid) {
-  before = copy expected.cells
-  expected.paint(stroke)
-  var changed = 0
-  for at, cover in before { changed += Int(expected.cells[at] != cover) }
-  expect output(paint_command(stroke)) == changed_to(stroke.cover, changed)
-}
-
-fn expect_same_as(expected: Grid) {
-  _ = output("check m")
-  rect = grid.Rect { left: 5, top: 9, right: 99, bottom: 128 }
-  counts = Cover.all.map(cover => expected.count(cover, rect))
-  expect output("area m 5,9 99,128") == totals(counts[0], counts[1], counts[2], counts[3])
-  expect output("patch m 60,70") == "{expected.at(60, 70).name} {expected.patch_cells(60, 70)}\n"
-}
-
 test "a map on disk stays sound, and agrees with the model, through many polygons" with scenarios {
   strokes = scattered_strokes(each(0..3), 25)
   with_tool(() => {
@@ -785,24 +633,6 @@ test "a map on disk stays sound, and agrees with the model, through many polygon
     }
   })
 }
-
-// These were written by the first version of the format, and have to stay readable, so never make
-// them again. `pages` has all but the last of `golden_strokes`, which is in `journal`.
-// `pages-after` is what applying that gave, and its free list has two list pages.
-const golden_pages: [u8] = embed "golden/pages"
-const golden_journal: [u8] = embed "golden/journal"
-const golden_pages_after: [u8] = embed "golden/pages-after"
-
-fn stroke_of(cover: Cover, corners: [(Int, Int)]) -> Stroke {
-  Stroke { cover, shape: corners.map(((x, y)) => Spot { x, y }) }
-}
-
-const golden_strokes: List<Stroke> = [
-  stroke_of(:woodland, [(2, 2), (126, 18), (10, 60), (120, 124), (6, 100)]),
-  stroke_of(:scrub, [(0, 0), (128, 10), (4, 40), (126, 80), (2, 126), (60, 6)]),
-  stroke_of(:wetland, [(0, 64), (128, 64), (128, 128), (0, 128)]),
-  stroke_of(:meadow, [(64, 0), (128, 0), (128, 50), (64, 40)]),
-]
 
 test "a map and a journal from the first version can be read and painted" with scenarios {
   (has_journal, is_applied) = (each(false, true), each(false, true))
@@ -824,9 +654,6 @@ test "a map and a journal from the first version can be read and painted" with s
     expect_same_as(expected)
   })
 }
-
-// The last version with unsigned journals wrote this one, for the same paint as `golden_journal`.
-const golden_unsigned_journal: [u8] = embed "golden/journal-unsigned"
 
 // The journal that that version would have written in place of this one.
 fn unsigned(journal: [u8]) -> List<u8> {
@@ -928,16 +755,6 @@ fn with_stale_block(journal: [u8], earlier: [u8], at: Int, size: Int) -> List<u8
   concat([journal[..at], earlier[at..end], journal[end..]])
 }
 
-fn expect_damaged_journal(commands: [Text]) {
-  before = files_in("m")
-  for command in commands {
-    expect run_command(command)
-      == failure(1, "the map is damaged: its journal has the wrong checksum")
-  }
-
-  expect files_in("m") == before
-}
-
 test "a journal whose third block is an earlier journal's doesn't lose a wetland" with scenarios {
   with_tool(() => {
     _ = output("create m --side 64")
@@ -951,19 +768,6 @@ test "a journal whose third block is an earlier journal's doesn't lose a wetland
     remove_file("m/journal")
     expect checked_areas() == totals(2396, 1600, 100, 0)
   })
-}
-
-// Paints of every kind: small ones that keep the number of pages, ones that cover the whole map,
-// and ones that change nothing. So many of their journals differ in little but their headers.
-fn varied_history(seed: Size, page_size: Int) -> List<Step> {
-  large = scattered_strokes(seed, 2).map(stroke => paint_command(stroke))
-  small = Cover.all.map(cover => "paint m {cover.name} 9,9 10,9 10,10 9,10")
-  whole = Cover.all.map(cover => "paint m {cover.name} 0,0 128,0 128,128 0,128")
-  idle: List<Text> = ["paint m scrub 0,0 0,0 0,0"]
-  record_history(
-    "--side 128 --page-size {page_size}",
-    whole[1..3] + small[..2] + idle + large + idle + small[2..] + whole[..2] + large[..1],
-  )
 }
 
 test "a journal is refused whichever of its blocks is from whichever earlier one" with scenarios {
@@ -1039,29 +843,6 @@ test "check finds a damaged page that a query doesn't need" with scenarios {
   })
 }
 
-const scrub_stands = """
-  2,2 20,2 20,14 16,14 16,6 6,6 6,14 2,14 2,2
-
-  28,10 32,10 32,14 28,14 28,10
-
-  24,14 28,14 28,18 24,18 24,14
-
-  10,20 10,26 4,26 10,20
-
-  14,22 15,22 15,23 14,23 14,22
-
-  """
-
-// It cuts the arms off the first stand, and has a hole in the second.
-const holed_parcel = "0,8 36,8 30,30 0,30 0,8\n\n28,10 30,10 30,12 28,12 28,10\n"
-
-fn make_preserve() {
-  _ = output("create big --side 1073741824")
-  expect run_command("paint big scrub --from -", input: scrub_stands)
-    == CommandResult { stdout: "190 cells changed to scrub\n" }
-  write_file("parcel", holed_parcel)
-}
-
 test "a parcel's areas" with scenarios {
   with_tool(() => {
     make_preserve()
@@ -1090,23 +871,6 @@ test "a patch keeps to its parcel" with scenarios {
     expect run_command("patch big 1073741824,0 --within parcel")
       == off_the_map("1073741824,0", 1073741824)
   })
-}
-
-// A ring as a file has it, which ends by repeating its first corner.
-fn ring_text(ring: Ring, space: Str = " ") -> Text {
-  (ring + [ring[0]]).map(corner => "{corner}").join(space)
-}
-
-fn write_rings(name: Str, rings: [Ring]) {
-  write_file(name, rings.map(ring => ring_text(ring)).join("\n\n"))
-}
-
-// Paints a new map on disk, whose pages are as small as they can be, and returns its model.
-fn make_scattered_map(seed: Size) -> Grid {
-  _ = output("create m --side {model.side} --page-size 256")
-  var expected = Grid {}
-  for stroke in scattered_strokes(seed, seed % 6) { paint_map_and_model(stroke, edit expected) }
-  expected
 }
 
 test "a patch in any parcel has the cells that a walk within it finds" (seed: u16) with scenarios {
