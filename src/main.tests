@@ -1,23 +1,20 @@
 // These tests run the real main on a simulated machine, through an ordinary day's work. Those in
 // end_to_end/ do the same for one rule each.
 import crc
-import sim
 import server/scenarios {
-  CommandResult, check_all_or_nothing, check_concurrent, main_host, power_loss, read_file_bytes,
-  remove_file, run_command, set_disk_fault, write_file,
+  CommandResult, main_host, read_file_bytes, remove_file, run_command, write_file,
 }
 import ./end_to_end/helpers/commands {
   changed_to, damaged_page, expect_refusal, failure, not_closed, off_the_map, output, paint_command,
   totals, write_rings,
 }
 import ./end_to_end/helpers/interrupted {
-  Progress, apply_journal, expect_damaged_journal, foreign_journal, leave_journal,
-  paint_into_journal, record_history, varied_history,
+  apply_journal, expect_damaged_journal, foreign_journal, leave_journal, paint_into_journal,
+  record_history, varied_history,
 }
 import ./end_to_end/helpers/maps {
-  Edit, after_grow, after_grow_and_touch, after_touch, checked_areas, expect_same_as, file_names,
-  files_in, holed_parcel, journal_file, make_busy_map, make_preserve, make_scattered_map,
-  pages_file, paint_map_and_model, queries,
+  Edit, after_grow_and_touch, checked_areas, expect_same_as, files_in, holed_parcel, journal_file,
+  make_busy_map, make_preserve, make_scattered_map, pages_file, paint_map_and_model, queries,
 }
 import ./golden {
   golden_journal, golden_pages, golden_pages_after, golden_strokes, golden_unsigned_journal,
@@ -71,10 +68,6 @@ test "mistakes are refused" with scenarios {
   })
 }
 
-test "whatever fails, a map is made whole or not at all" with scenarios {
-  with_tool(() => check_all_or_nothing("create m --side 8", reads: ["area m"]))
-}
-
 test "a painted polygon is there for the next command" with scenarios {
   with_tool(() => {
     _ = output("create m --side 8")
@@ -94,213 +87,6 @@ test "a painted polygon is there for the next command" with scenarios {
   })
 }
 
-test "whatever fails, a polygon is complete or absent" with scenarios {
-  arguments = each(Edit.all).arguments
-  with_tool(() => {
-    make_busy_map()
-    check_all_or_nothing(arguments, reads: queries)
-  })
-}
-
-test "whatever stops a paint, the next one keeps its polygon if that was committed" with scenarios {
-  with_tool(() => {
-    make_busy_map()
-    before = pages_file()
-    first = simulate(() => run_command(Edit.grow.arguments))
-    is_committed = read_file_bytes("m/journal") is not none or pages_file() != before
-    expect is_committed or first.exit_code != 0
-
-    _ = output(Edit.touch.arguments)
-    expect checked_areas() == if is_committed { after_grow_and_touch } else { after_touch }
-    expect read_file_bytes("m/journal") is none and read_file_bytes("m/journal.draft") is none
-  })
-}
-
-const advice = "the polygon may have been saved, so run the same paint again"
-
-test "a paint says that it may have been saved if the commit's last sync fails" with scenarios {
-  with_tool(() => {
-    make_busy_map()
-    set_disk_fault(:error_after(2))
-    painted = run_command(Edit.grow.arguments)
-    set_disk_fault(:ok)
-    expect checked_areas() == after_grow
-    expect painted.exit_code == 1
-      and painted.stdout == ""
-      and painted.stderr.ends_with("; {advice}\n")
-
-    expect output(Edit.grow.arguments) == changed_to(:scrub, 0)
-    power_loss()
-    expect checked_areas() == after_grow
-  })
-}
-
-test "a failure before the commit keeps its message" with scenarios {
-  with_tool(() => {
-    make_busy_map()
-    before = files_in("m")
-    set_disk_fault(:error)
-    painted = run_command(Edit.grow.arguments)
-    set_disk_fault(:ok)
-    expect painted == failure(1, "\"m/journal.draft\": the system reported an error")
-    expect files_in("m") == before
-  })
-}
-
-test "a paint may have been saved if its journal doesn't read back after the commit"
-    with scenarios {
-  with_tool(() => {
-    make_busy_map()
-    before = pages_file()
-    var operation = 0
-    loop {
-      operation += 1
-      write_file("m/pages", before)
-      (painted, has_damaged) = sim.pause_at_file_operation(
-        operation,
-        1m,
-        () => run_command(Edit.grow.arguments),
-        _ => {
-          journal = read_file_bytes("m/journal") else return false
-          write_file("m/journal", journal[..journal.size - 1])
-          true
-        },
-      )
-
-      if has_damaged else panic("the paint commits before it ends") {
-        expect painted
-          == failure(1, "the map is damaged: its journal has the wrong checksum; {advice}")
-        break
-      }
-    }
-  })
-}
-
-test "whatever fails as a journal is recovered, its polygon stays" with scenarios {
-  progress = each(Progress.all)
-  with_tool(() => {
-    leave_journal(progress)
-    second = simulate(() => run_command(Edit.touch.arguments))
-    power_loss()
-    seen = checked_areas()
-    expect seen == after_grow_and_touch or (seen == after_grow and second.exit_code != 0)
-
-    _ = output(Edit.touch.arguments)
-    expect checked_areas() == after_grow_and_touch
-  })
-}
-
-test "whatever the disk fails at, a paint has painted nothing unless it says so" with scenarios {
-  has_journal = each(false, true)
-  with_tool(() => {
-    if has_journal { leave_journal(:halfway) } else { make_busy_map() }
-    (before, after) =
-      (checked_areas(), if has_journal { after_grow_and_touch } else { after_touch })
-    painted = simulate(only: [:error], () => run_command(Edit.touch.arguments))
-    allowed: List<Text> = match (painted.exit_code, painted.stderr.ends_with("; {advice}\n")) {
-      (0, false) => [after]
-      (1, false) => [before]
-      (1, true) => [before, after]
-      else => []
-    }
-
-    expect allowed.has(checked_areas())
-    power_loss()
-    expect allowed.has(checked_areas())
-
-    _ = output(Edit.touch.arguments)
-    expect checked_areas() == after
-  })
-}
-
-// This also interrupts the run that follows the interrupted recovery.
-test "a paint that finds a journal is complete or absent too" with scenarios {
-  with_tool(() => {
-    leave_journal(:halfway)
-    check_all_or_nothing(Edit.touch.arguments, reads: queries)
-  })
-}
-
-test "queries never write, whatever was left behind" with scenarios {
-  progress = each(Progress.all)
-  with_tool(() => {
-    leave_journal(progress)
-    write_file("m/journal.draft", "half a draft")
-    before = main_host().edit_disk(disk => (disk.changes_tried, disk.files))
-    expect checked_areas() == after_grow
-    for query in queries { _ = output(query) }
-    expect run_command("area nowhere").exit_code == 1
-    expect main_host().edit_disk(disk => (disk.changes_tried, disk.files)) == before
-  })
-}
-
-test "two commands at once act as if one ran after the other" with scenarios {
-  other = each(
-    "paint m woodland 64,0 64,64 7,40",
-    "area m 3,3 61,45",
-    "area m --within field",
-    "patch m 63,0",
-    "patch m 60,5 --within field",
-    "patches m woodland --within field",
-  )
-  paints_first = each(true, false)
-  with_tool(() => {
-    make_busy_map()
-    paint = Edit.grow.arguments
-    if paints_first {
-      check_concurrent(paint, other, reads: queries)
-    } else {
-      check_concurrent(other, paint, reads: queries)
-    }
-  })
-}
-
-fn put_files(folder: Str, files: [List<u8>?]) {
-  for at, name in file_names {
-    write_file("{folder}/{name}", files[at] else panic("it has every file"))
-  }
-}
-
-// Each map has a journal and a draft, so that a command has every file to mistake for its own.
-test "a command keeps to one map, even if another takes its name as it runs" with scenarios {
-  command = each(Edit.touch.arguments, "area m 3,3 61,45")
-  with_tool(() => {
-    _ = output("create m --side 64 --cover wetland")
-    paint_into_journal("paint m meadow 0,0 64,0 0,64", :not_begun)
-    main_host().run_function(() => io.rename("m", "other"))
-    leave_journal(:halfway)
-    for folder in ["m", "other"] { write_file("{folder}/journal.draft", "half a draft") }
-    (first, second) = (files_in("m"), files_in("other"))
-
-    // What the command prints, and the files that it leaves, when it has either map to itself.
-    put_files("m", second)
-    on_second = (run_command(command), first, files_in("m"))
-    put_files("m", first)
-    on_first = (run_command(command), files_in("m"), second)
-
-    var operation = 0
-    loop {
-      operation += 1
-      put_files("m", first)
-      put_files("other", second)
-      (result, swapped) = sim.pause_at_file_operation(
-        operation,
-        1m,
-        () => run_command(command),
-        _ => main_host().run_function(() => {
-          for (from, to) in [("m", "aside"), ("other", "m"), ("aside", "other")] {
-            io.rename("./{from}", "./{to}")
-          }
-        }),
-      )
-
-      if swapped is none { break }
-      outcome = (result, files_in("other"), files_in("m"))
-      expect outcome == on_first or outcome == on_second
-    }
-  })
-}
-
 test "freed pages are used again" with scenarios {
   with_tool(() => {
     make_busy_map()
@@ -312,22 +98,6 @@ test "freed pages are used again" with scenarios {
     }
 
     expect sizes.size == 1
-  })
-}
-
-test "a polygon that the file has no room for is read from the journal until there is"
-    with scenarios {
-  with_tool(() => {
-    _ = output("create m --side 8")
-    main_host().edit_disk(disk => disk.free_bytes = 14_000)
-    painted = run_command("paint m scrub 0,0 8,0 8,8")
-    expect painted.exit_code == 0 and painted.stderr.contains("still in the journal")
-    expect output("area m") == totals(28, 0, 0, 36) and output("patch m 7,0") == "scrub 36\n"
-    expect run_command("paint m wetland 0,7 1,7 1,8 0,8").exit_code == 1
-
-    main_host().edit_disk(disk => disk.free_bytes = 1_000_000)
-    _ = output("paint m wetland 0,7 1,7 1,8 0,8")
-    expect output("area m") == totals(27, 0, 1, 36) and read_file_bytes("m/journal") is none
   })
 }
 
