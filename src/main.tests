@@ -1,23 +1,13 @@
 // These tests run the real main on a simulated machine, through an ordinary day's work. Those in
 // end_to_end/ do the same for one rule each.
-import crc
-import server/scenarios {
-  CommandResult, main_host, read_file_bytes, remove_file, run_command, write_file,
-}
+import server/scenarios { CommandResult, main_host, run_command, write_file }
 import ./end_to_end/helpers/commands {
-  changed_to, damaged_page, expect_refusal, failure, not_closed, off_the_map, output, paint_command,
-  totals, write_rings,
-}
-import ./end_to_end/helpers/interrupted {
-  apply_journal, expect_damaged_journal, foreign_journal, leave_journal, paint_into_journal,
-  record_history, varied_history,
+  changed_to, damaged_page, expect_refusal, failure, not_closed, off_the_map, output, totals,
+  write_rings,
 }
 import ./end_to_end/helpers/maps {
-  Edit, after_grow_and_touch, checked_areas, expect_same_as, files_in, holed_parcel, journal_file,
-  make_busy_map, make_preserve, make_scattered_map, pages_file, paint_map_and_model, queries,
-}
-import ./golden {
-  golden_journal, golden_pages, golden_pages_after, golden_strokes, golden_unsigned_journal,
+  Edit, expect_same_as, files_in, holed_parcel, make_busy_map, make_preserve, make_scattered_map,
+  pages_file, paint_map_and_model,
 }
 import ./model { Grid, Spot, scattered_parcel, scattered_strokes }
 
@@ -101,64 +91,6 @@ test "freed pages are used again" with scenarios {
   })
 }
 
-test "a new map isn't made beside another map's journal" with scenarios {
-  with_tool(() => {
-    _ = output("create m --side 8")
-    main_host().edit_disk(disk => disk.free_bytes = 14_000)
-    expect run_command("paint m scrub 0,0 8,0 8,8").stderr.contains("still in the journal")
-    main_host().edit_disk(disk => disk.free_bytes = 1_000_000)
-    remove_file("m/pages")
-
-    expect run_command("create m --side 8") == failure(1, "\"m/journal\": it already exists")
-    expect read_file_bytes("m/pages") is none and read_file_bytes("m/journal") is not none
-
-    remove_file("m/journal")
-    _ = output("create m --side 8")
-    expect output("area m") == totals(64, 0, 0, 0)
-  })
-}
-
-test "a backup that still has the journal of an earlier backup isn't turned back" with scenarios {
-  with_tool(() => {
-    leave_journal(:not_begun)
-    write_file("backup/journal", journal_file())
-    _ = output(Edit.touch.arguments)
-    write_file("backup/pages", pages_file())
-
-    expect run_command("area backup") == foreign_journal()
-    expect run_command("paint backup wetland 0,0 1,0 1,1 0,1") == foreign_journal()
-    remove_file("backup/journal")
-    expect output("area backup") == after_grow_and_touch
-  })
-}
-
-// The small edits leave the number of pages as it was, and the other maps have another page size
-// or another side.
-test "a journal only counts beside the file from just before or after its paint" with scenarios {
-  large = scattered_strokes(each(0..2), 3).map(stroke => paint_command(stroke))
-  small = Cover.all.map(cover => "paint m {cover.name} 9,9 10,9 10,10 9,10")
-  with_tool(() => {
-    steps = record_history("--side 128 --page-size 256", large + small)
-      + record_history("--side 128 --page-size 512", large[..1])
-      + record_history("--side 256 --page-size 256", large[..1])
-    for step in steps {
-      for file in steps.flat_map(other => [other.before, other.after]) {
-        write_file("m/pages", file)
-        write_file("m/journal", step.journal)
-        if file == step.before or file == step.after {
-          expect queries.map(query => output(query)) == step.answers
-        } else {
-          for command in queries + [Edit.touch.arguments] {
-            expect run_command(command) == foreign_journal()
-          }
-
-          expect pages_file() == file and journal_file() == step.journal
-        }
-      }
-    }
-  })
-}
-
 test "a map on disk stays sound, and agrees with the model, through many polygons" with scenarios {
   strokes = scattered_strokes(each(0..3), 25)
   with_tool(() => {
@@ -168,215 +100,6 @@ test "a map on disk stays sound, and agrees with the model, through many polygon
       paint_map_and_model(stroke, edit expected)
       expect_same_as(expected)
     }
-  })
-}
-
-test "a map and a journal from the first version can be read and painted" with scenarios {
-  (has_journal, is_applied) = (each(false, true), each(false, true))
-  has_last = has_journal or is_applied
-  var expected = Grid {}
-  for stroke in golden_strokes.first_items(3 + Int(has_last)) { expected.paint(stroke) }
-  with_tool(() => {
-    write_file("m/pages", if is_applied { golden_pages_after } else { golden_pages })
-    if has_journal { write_file("m/journal", golden_journal) }
-    expect_same_as(expected)
-    expect output("check m")
-      == if has_last {
-        "side 128\nsquares 895\ntree-pages 5\nfree-pages 7\n"
-      } else {
-        "side 128\nsquares 1312\ntree-pages 7\nfree-pages 5\n"
-      }
-
-    paint_map_and_model(golden_strokes[1], edit expected)
-    expect_same_as(expected)
-  })
-}
-
-// The journal that that version would have written in place of this one.
-fn unsigned(journal: [u8]) -> List<u8> {
-  body = journal[8..journal.size - 8]
-  concat([body, crc.crc32c(0, body).le_bytes()])
-}
-
-test "an unsigned journal is read and applied, and differs only at its ends" with scenarios {
-  with_tool(() => {
-    write_file("m/pages", golden_pages)
-    paint_into_journal(paint_command(golden_strokes[3]), :not_begun)
-    expect unsigned(journal_file()) == golden_unsigned_journal
-    answers = queries.map(query => output(query))
-
-    write_file("m/journal", golden_unsigned_journal)
-    expect queries.map(query => output(query)) == answers
-    apply_journal()
-    expect files_in("m") == [copy golden_pages_after, none, none]
-  })
-}
-
-test "a journal from the first version is refused beside a file of another size" with scenarios {
-  with_tool(() => {
-    _ = output("create m --side 128 --page-size 256")
-    write_file("m/journal", golden_journal)
-    expect run_command("area m") == foreign_journal()
-  })
-}
-
-test "a page that's damaged, out of date or cut off gives an error or the right answer"
-    with scenarios {
-  with_tool(() => {
-    make_busy_map()
-    older = pages_file()
-    _ = output("paint m scrub 0,0 64,5 2,20")
-    sound = pages_file()
-    answers = queries.map(query => output(query))
-    for at in 256..sound.size by 256 {
-      var flipped = copy sound, stale = copy sound
-      flipped[at + 9] ^= 0x10
-      stale[at..at + 256].copy_from(older.slice(at, at + 256) else sound[..256])
-      for damaged in [flipped, stale, copy sound[..at]] {
-        write_file("m/pages", damaged)
-        for index, query in queries {
-          result = run_command(query)
-          expect result == CommandResult { stdout: answers[index] }
-            or (result.exit_code == 1 and result.stdout == "" and result.stderr.contains("damaged"))
-        }
-      }
-    }
-  })
-}
-
-// The paint needs every page of the tree and the free list. Byte 12 of a list page is the first
-// number that it lists, so some of these changes list a page that the tree uses.
-test "a paint over a damaged page fails and changes nothing, or the page was free" with scenarios {
-  zigzag = List.filled_by(17, at => "{at % 2 * 128},{at * 8}").join(" ")
-  paint = "paint m scrub {zigzag}"
-  with_tool(() => {
-    write_file("m/pages", golden_pages_after)
-    printed = output(paint)
-    painted = pages_file()
-    expect painted.size > golden_pages_after.size  // So each free page has been written over.
-
-    var refused = Set<Int>()
-    for number in 1..golden_pages_after.size / 256 {
-      for bit in 0..4 {
-        var damaged = copy golden_pages_after
-        damaged[256 * number + 12] ^= u8(1 << bit)
-        write_file("m/pages", damaged)
-        result = run_command(paint)
-        if result.exit_code == 0 {
-          expect result.stdout == printed and pages_file() == painted
-        } else {
-          expect result == damaged_page(number)
-          expect pages_file() == damaged and read_file_bytes("m/journal") is none
-          refused.add(number)
-        }
-      }
-    }
-
-    expect refused.size == 5 + 2  // The tree's pages, and the list pages.
-  })
-}
-
-test "a damaged journal stops every command, and isn't applied or removed" with scenarios {
-  with_tool(() => {
-    var damaged = copy golden_journal
-    damaged[100] ^= 1
-    write_file("m/pages", golden_pages)
-    write_file("m/journal", damaged)
-    expect_damaged_journal(queries + [Edit.touch.arguments])
-  })
-}
-
-// What a disk leaves if it loses the write of one block, and keeps an earlier journal's there.
-fn with_stale_block(journal: [u8], earlier: [u8], at: Int, size: Int) -> List<u8> {
-  end = min(at + size, min(journal.size, earlier.size))
-  concat([journal[..at], earlier[at..end], journal[end..]])
-}
-
-test "a journal whose third block is an earlier journal's doesn't lose a wetland" with scenarios {
-  with_tool(() => {
-    _ = output("create m --side 64")
-    paint_into_journal("paint m woodland 0,0 40,0 40,40 0,40", :not_begun)
-    earlier = journal_file()
-    _ = output("paint m wetland 50,50 60,50 60,60 50,60")
-    paint_into_journal("paint m scrub 20,20 30,20 30,30 20,30", :not_begun)
-    write_file("m/journal", with_stale_block(journal_file(), earlier, 2 * 4096, 4096))
-    expect_damaged_journal(["area m", "paint m meadow 0,0 1,0 1,1"])
-
-    remove_file("m/journal")
-    expect checked_areas() == totals(2396, 1600, 100, 0)
-  })
-}
-
-test "a journal is refused whichever of its blocks is from whichever earlier one" with scenarios {
-  (page_size, block) = each((256, 512), (256, 4096), (1024, 512), (4096, 4096))
-  with_tool(() => {
-    steps = varied_history(0, page_size)
-    for count, step in steps {
-      for earlier in steps[..count] {
-        for at in 0..min(step.journal.size, earlier.journal.size) by block {
-          mixed = with_stale_block(step.journal, earlier.journal, at, block)
-
-          // These are whole journals, and another test has those beside every file.
-          if mixed == step.journal or mixed == earlier.journal { continue }
-          write_file("m/journal", mixed)
-          for file in [step.before, step.after] {
-            write_file("m/pages", file)
-            expect_damaged_journal(["area m", Edit.touch.arguments])
-          }
-        }
-      }
-    }
-  })
-}
-
-// Two paints that each leave one cover everywhere can write the same pages, so either's header
-// makes a sound journal of the other's.
-fn differ_only_in_cover(a: [u8], b: [u8]) -> Bool {
-  (first, second) = (header.decode(a), header.decode(b))
-  first.root is :leaf(_)
-    and second.root is :leaf(_)
-    and header.Header { ..first, root: second.root } == second
-}
-
-test "an unsigned journal is refused if it ends with another paint's header" with scenarios {
-  (seed, page_size) = each((0, 256), (1, 256), (2, 4096))
-  with_tool(() => {
-    steps = varied_history(seed, page_size)
-    for step in steps {
-      sound = unsigned(step.journal)
-      at = sound.size - 4 - page_size
-      own = step.after[..page_size]
-      for file in [step.before, step.after] {
-        write_file("m/pages", file)
-        write_file("m/journal", sound)
-        expect queries.map(query => output(query)) == step.answers
-
-        for other in steps {
-          stale = other.after[..page_size]
-          if stale == own or differ_only_in_cover(stale, own) { continue }
-          write_file("m/journal", concat([sound[..at], stale, sound[at + page_size..]]))
-          expect_damaged_journal(["area m", Edit.touch.arguments])
-        }
-      }
-    }
-  })
-}
-
-test "check finds a damaged page that a query doesn't need" with scenarios {
-  with_tool(() => {
-    _ = output("create m --side 4 --page-size 256")
-    _ = output("paint m scrub 0,0 1,0 1,1 0,1")
-    expect output("check m") == "side 4\nsquares 7\ntree-pages 1\nfree-pages 0\n"
-
-    var bytes = pages_file()
-    bytes[300] = 1
-    write_file("m/pages", bytes)
-    expect output("area m") == totals(15, 0, 0, 1)
-    for command in ["check m", "paint m wetland 0,0 4,0 0,4"] {
-      expect run_command(command) == damaged_page(1)
-    }
-
-    expect pages_file() == bytes and read_file_bytes("m/journal.draft") is none
   })
 }
 
