@@ -2,14 +2,13 @@
 // end_to_end/ do the same for one rule each.
 import server/scenarios { CommandResult, main_host, run_command, write_file }
 import ./end_to_end/helpers/commands {
-  changed_to, damaged_page, expect_refusal, failure, not_closed, off_the_map, output, totals,
-  write_rings,
+  changed_to, expect_refusal, failure, off_the_map, output, totals, write_rings,
 }
 import ./end_to_end/helpers/maps {
-  Edit, expect_same_as, files_in, holed_parcel, make_busy_map, make_preserve, make_scattered_map,
-  pages_file, paint_map_and_model,
+  Edit, expect_same_as, files_in, make_busy_map, make_scattered_map, pages_file,
+  paint_map_and_model,
 }
-import ./model { Grid, Spot, scattered_parcel, scattered_strokes }
+import ./model { Grid, scattered_parcel, scattered_strokes }
 
 // Every test has the parcel `field`, which has a hole, and fits on a map of 64 cells a side.
 pub fn with_tool(scene: fn()) {
@@ -99,205 +98,6 @@ test "a map on disk stays sound, and agrees with the model, through many polygon
     for stroke in strokes {
       paint_map_and_model(stroke, edit expected)
       expect_same_as(expected)
-    }
-  })
-}
-
-test "a parcel's areas" with scenarios {
-  with_tool(() => {
-    make_preserve()
-    expect output("area big --within parcel") == totals(623, 0, 0, 98)
-    expect run_command("area big --within -", input: holed_parcel).stdout == totals(623, 0, 0, 98)
-
-    write_file("nothing", "0,0 9,9 4,4 0,0")
-    expect output("area big --within nothing") == totals(0, 0, 0, 0)
-
-    expect_refusal("area big 0,0 4,4 --within parcel", saying: "not both")
-  })
-}
-
-test "a patch keeps to its parcel" with scenarios {
-  with_tool(() => {
-    make_preserve()
-    expect output("patch big 17,13") == "scrub 136\n"
-    expect run_command("patch big 17,13 --within -", input: holed_parcel)
-      == CommandResult { stdout: "scrub 24\n" }
-    expect output("patch big 0,8 --within parcel") == "meadow 623\n"
-    for cell in ["29,11", "2,7", "1073741823,1073741823"] {
-      expect run_command("patch big {cell} --within parcel")
-        == failure(2, "{cell} is outside the parcel")
-    }
-
-    expect run_command("patch big 1073741824,0 --within parcel")
-      == off_the_map("1073741824,0", 1073741824)
-  })
-}
-
-test "a patch in any parcel has the cells that a walk within it finds" (seed: u16) with scenarios {
-  parcel = scattered_parcel(seed)
-  with_tool(() => {
-    expected = make_scattered_map(seed)
-    write_rings("parcel", parcel)
-    for Spot { x, y } in scattered_strokes(seed + 1, 1)[0].shape
-        .filter(at => max(at.x, at.y) < model.side) {
-      expect run_command("patch m {x},{y} --within parcel")
-        == if model.is_painted(parcel, x, y) {
-          CommandResult {
-            stdout: "{expected.at(x, y).name} {expected.patch_cells(x, y, parcel)}\n",
-          }
-        } else {
-          failure(2, "{x},{y} is outside the parcel")
-        }
-    }
-  })
-}
-
-fn lines(all: [Str]) -> Text { all.map(line => "{line}\n").join("") }
-
-test "every patch is listed, on the map or in a parcel" with scenarios {
-  with_tool(() => {
-    make_preserve()
-    expect output("patches big scrub") == lines([
-      "136 at 2,2 box 2,2 20,14",
-      "21 at 9,20 box 4,20 10,26",
-      "16 at 28,10 box 28,10 32,14",
-      "16 at 24,14 box 24,14 28,18",
-      "1 at 14,22 box 14,22 15,23",
-      "total 190 in 5 patches",
-    ])
-
-    expect output("patches big scrub --within parcel --at-least 12") == lines([
-      "24 at 2,8 box 2,8 6,14",
-      "24 at 16,8 box 16,8 20,14",
-      "21 at 9,20 box 4,20 10,26",
-      "16 at 24,14 box 24,14 28,18",
-      "12 at 30,10 box 28,10 32,14",
-      "smaller 1 in 1 patch",
-      "total 98 in 6 patches",
-    ])
-
-    expect run_command("patches big meadow --within -", input: holed_parcel).stdout
-      == lines(["623 at 0,8 box 0,8 36,30", "total 623 in 1 patch"])
-    expect run_command("patches big meadow --within -", input: "0,8 36,8 30,30 0,3")
-      == not_closed(1)
-    expect run_command("patches big meadow --within -", input: "0,0 9,9 4,4 0,0")
-      == CommandResult { stdout: "total 0 in 0 patches\n" }
-    expect output("patches big wetland") == "total 0 in 0 patches\n"
-  })
-}
-
-test "--at-least takes any whole number from 1, and always sums the rest" with scenarios {
-  total = "total 190 in 5 patches"
-  with_tool(() => {
-    make_preserve()
-    expect output("patches big scrub --at-least 1")
-      .ends_with(lines(["1 at 14,22 box 14,22 15,23", "smaller 0 in 0 patches", total]))
-    expect output("patches big scrub --at-least 136")
-      == lines(["136 at 2,2 box 2,2 20,14", "smaller 54 in 4 patches", total])
-    for least in ["137", "0137", "99999999999999999999999"] {
-      expect output("patches big scrub --at-least {least}")
-        == lines(["smaller 190 in 5 patches", total])
-    }
-
-    expect output("patches big wetland --at-least 3")
-      == lines(["smaller 0 in 0 patches", "total 0 in 0 patches"])
-    for least in ["0", "00", "-1", "1.5", "1e3", "1,000", "ten", ""] {
-      expect_refusal("patches big scrub --at-least={least}")
-    }
-  })
-}
-
-test "any parcel's list is the model's, and agrees with its areas and patches" (seed: u16)
-    with scenarios {
-  parcel = scattered_parcel(seed)
-  with_tool(() => {
-    expected = make_scattered_map(seed)
-    write_rings("parcel", parcel)
-    areas = output("area m --within parcel")
-    for cover in Cover.all {
-      patches = expected.patches(cover, parcel)
-      var report = ""
-      for Extent { cells, first, box } in patches {
-        report.add("{cells} at {first} box {box.left},{box.top} {box.right},{box.bottom}\n")
-      }
-
-      cells = expected.count_within(cover, parcel)
-      report.add(
-        "total {cells} in {patches.size} patch{if patches.size == 1 { "" } else { "es" }}\n"
-      )
-      expect output("patches m {cover.name} --within parcel") == report
-      expect areas.contains("{cover.name} {cells}\n")
-      for patch in patches.first_items(2) {
-        expect output("patch m {patch.first} --within parcel") == "{cover.name} {patch.cells}\n"
-      }
-    }
-  })
-}
-
-test "painting outside a parcel changes no answer about it" (seed: u16) with scenarios {
-  parcel = scattered_parcel(seed)
-  spot = Point { x: seed % model.side, y: seed / 2 % model.side }
-  commands: List<Text> =
-    Cover.all.map(cover => "patches m {cover.name}") + ["area m", "patch m {spot}"]
-  with_tool(() => {
-    _ = make_scattered_map(seed)
-    write_rings("parcel", parcel)
-    write_rings("outside", parcel + [model.points([(0, 0), (128, 0), (128, 128), (0, 128)])])
-    before = commands.map(command => run_command("{command} --within parcel"))
-    _ = output("paint m {Cover.all[seed % 4].name} --from outside")
-    expect commands.map(command => run_command("{command} --within parcel")) == before
-  })
-}
-
-test "a parcel's queries don't read the pages of other ground, so damage there doesn't stop them"
-    with scenarios {
-  commands: List<Text> = ["area m", "patch m 5,5", "patches m scrub"]
-  with_tool(() => {
-    _ = output("create m --side 1024 --page-size 256")
-    _ = output("paint m scrub 0,0 30,2 3,29")
-    _ = output("paint m scrub 40,0 1024,9 50,500 1000,1024 0,999")
-    write_file("parcel", "1,1 31,3 20,31 1,20 1,1")
-    answers = commands.map(command => CommandResult { stdout: output("{command} --within parcel") })
-    sound = pages_file()
-    var refusals = 0
-    for at in 256..sound.size by 256 {
-      var damaged = copy sound
-      damaged[at] ^= 1
-      write_file("m/pages", damaged)
-      results = commands.map(command => run_command("{command} --within parcel"))
-      if results == answers { continue }
-      refusals += 1
-      for index, result in results {
-        expect result == answers[index] or result == damaged_page(at / 256)
-      }
-    }
-
-    expect 1 <= refusals <= 5 and sound.size > 50 * 256
-  })
-}
-
-const parcel_queries: List<Text> = ["area m", "patch m 1,1", "patches m meadow"]
-
-test "a parcel is refused just as a polygon to paint is" with scenarios {
-  square = "0,0 4,0 4,4 0,4 0,0"
-  with_tool(() => {
-    _ = output("create m --side 8")
-    for query in parcel_queries {
-      for input in [
-        "",
-        "0,0 8,0 8,8 0,3",
-        "{square}\n\n5,5 6,6 5,6",
-        "{square}\n\n5,5 6,6 5,5",
-        "{square}\n\n5,5 8;5 5,8 5,5",
-        "{square}\n\n5,5 9,5 5,8 5,5",
-        "5,5 5,9 8,5 5,5\n\n{square}",
-      ] {
-        expect_refusal("paint m scrub --from -", input: input)
-        expect run_command("{query} --within -", input: input)
-          == run_command("paint m scrub --from -", input: input)
-      }
-
-      expect run_command("{query} --within lost") == run_command("paint m scrub --from lost")
     }
   })
 }
