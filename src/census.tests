@@ -1,6 +1,6 @@
 import random
 import ./grid { Point, Rect, max_side }
-import ./memory_pages { MemoryPages, paint_both, tree_of }
+import ./memory_pages { MemoryPages, paint_both, speckled_map }
 import ./model { Grid, scattered_strokes }
 import ./pages { PageChanges, Pages }
 import ./patch
@@ -27,15 +27,8 @@ test "the list is the model's, and agrees with the areas and with each flood" (s
 test "so is that of a speckled map" (seed: u16) {
   var rng = random.new(seed)
   side = 1 << rng.below(6)
-  scrub_in_ten = 1 + rng.below(9)
-  cells = List.filled_by(side * side, _ => if rng.below(10) < scrub_in_ten {
-    Cover.scrub
-  } else {
-    Cover.meadow
-  })
-
-  ground = Grid { width: side, cells }
-  expect_same_patches(tree_of(ground, Square { x: 0, y: 0, side }, edit rng), ground)
+  (root, expected) = speckled_map(side, 1 + rng.below(9), edit rng)
+  expect_same_patches(root, expected)
 }
 
 test "a list reads no page twice, and none that lacks its cover" {

@@ -1,7 +1,8 @@
 // Pages in memory, for the tests of the tree. They're as small as pages can be, so that a small map
 // takes several.
 import random
-import ./grid { Square }
+import ./cover { Cover }
+import ./grid { Side, Square }
 import ./model { Grid, Stroke }
 import ./pages { Damaged, PageChanges, PageSize, Pages }
 import ./painting
@@ -39,9 +40,21 @@ pub fn paint_both(strokes: [Stroke]) -> (Tree, Grid) {
   (root, expected)
 }
 
+// A meadow in which each cell has this chance of being scrub, as a tree and as a model.
+pub fn speckled_map(side: Side, scrub_in_ten: Int, edit rng: random.Rng) -> (Tree, Grid) {
+  cells = List.filled_by(side * side, _ => if rng.below(10) < scrub_in_ten {
+    Cover.scrub
+  } else {
+    Cover.meadow
+  })
+
+  ground = Grid { width: side, cells }
+  (tree_of(ground, Square { x: 0, y: 0, side }, edit rng), ground)
+}
+
 // Builds a square's tree straight from the cells, and gives about half its Quads a page of their
 // own.
-pub fn tree_of(ground: Grid, square: Square, edit rng: random.Rng) -> Tree {
+fn tree_of(ground: Grid, square: Square, edit rng: random.Rng) -> Tree {
   if square.side == 1 { return :leaf(ground.at(square.x, square.y)) }
   joined = tree.join(square.side, [
     tree_of(ground, square.quarter(0), edit rng),

@@ -1,6 +1,6 @@
 import random
 import ./grid { max_side }
-import ./memory_pages { MemoryPages, paint_both, tree_of }
+import ./memory_pages { MemoryPages, paint_both, speckled_map }
 import ./model { Grid, points, scattered_strokes }
 import ./pages { PageChanges, Pages }
 import ./painting
@@ -27,15 +27,7 @@ test "a patch has the cells that a walk from cell to cell finds" (seed: u16, str
 test "so does the patch around every cell of a small, speckled map" (seed: u16) {
   var rng = random.new(seed)
   side = 2 << rng.below(3)
-  scrub_in_ten = 1 + rng.below(5)
-  cells = List.filled_by(side * side, _ => if rng.below(10) < scrub_in_ten {
-    Cover.scrub
-  } else {
-    Cover.meadow
-  })
-
-  ground = Grid { width: side, cells }
-  root = tree_of(ground, Square { x: 0, y: 0, side }, edit rng)
+  (root, ground) = speckled_map(side, 1 + rng.below(5), edit rng)
   cache_bytes = [0, 50, usual_cache_bytes][rng.below(3)]
   for y in 0..side {
     for x in 0..side {

@@ -1,6 +1,7 @@
 import system { FakeDisk }
-import tasks
+import ./grid { Point }
 import ./model { points }
+import ./store
 
 with Fs, Disk, FileInfo, FileControl = FakeDisk.new()
 
@@ -9,7 +10,7 @@ fn keep_querying(start: Duration, length: Duration) {
   _ = tasks.sleep(start)
   began = Clock.monotonic()
   while Clock.monotonic() - began < 10m {
-    _map = open("m")
+    _map = store.open("m")
     _ = tasks.sleep(length)
   }
 }
@@ -18,12 +19,12 @@ fn keep_querying(start: Duration, length: Duration) {
 fn timed_paint(start: Duration) -> Duration {
   _ = tasks.sleep(start)
   began = Clock.monotonic()
-  _ = paint("m", [points([(0, 0), (8, 0), (8, 8)])], :scrub)
+  _ = store.paint("m", [points([(0, 0), (8, 0), (8, 8)])], :scrub)
   Clock.monotonic() - began
 }
 
 test "queries that keep overlapping don't keep a paint out" {
-  create("m", 8, :meadow, 256)
+  store.create("m", 8, :meadow, 256)
   (_, _, took) =
     tasks.all(() => keep_querying(0s, 10s), () => keep_querying(5s, 10s), () => timed_paint(6s))
 
@@ -36,7 +37,7 @@ type Callers = List<Caller> where it.size <= 6
 
 // Queries may get in between two paints, so each paint may add one query's length.
 test "a paint waits only for the queries that are ahead of it" (callers: Callers) {
-  create("m", 8, :meadow, 256)
+  store.create("m", 8, :meadow, 256)
   longest = callers.filter_map(caller => caller.query_length).max() else 0
   paints = callers.count(caller => caller.query_length is none)
   _ = tasks.map(callers, caller => {
@@ -59,20 +60,20 @@ fn hold_map(length: Duration) {
 // At `start`, makes this cell of the first row wetland.
 fn paint_cell(start: Duration, x: Int) {
   _ = tasks.sleep(start)
-  _ = paint("m", [points([(x, 0), (x + 1, 0), (x + 1, 1), (x, 1)])], :wetland)
+  _ = store.paint("m", [points([(x, 0), (x + 1, 0), (x + 1, 1), (x, 1)])], :wetland)
 }
 
 // Opens the map at `start`, keeps it for `length`, and says which cells of its first row are
 // wetland.
 fn query_row(start: Duration, length: Duration) -> List<Bool> {
   _ = tasks.sleep(start)
-  map = open("m")
+  map = store.open("m")
   _ = tasks.sleep(length)
   List.filled_by(8, x => map.areas(Point { x, y: 0 }, Point { x: x + 1, y: 1 }).wetland == 1)
 }
 
 test "a query waits for a waiting paint, though another query was waiting first" {
-  create("m", 8, :meadow, 256)
+  store.create("m", 8, :meadow, 256)
   (_, _, _, row) = tasks.all(
     () => hold_map(4s),
     () => query_row(500ms, 1s),
@@ -84,7 +85,7 @@ test "a query waits for a waiting paint, though another query was waiting first"
 }
 
 test "a query waits for both of two waiting paints" {
-  create("m", 8, :meadow, 256)
+  store.create("m", 8, :meadow, 256)
   (_, _, _, row) = tasks.all(
     () => hold_map(7s),
     () => paint_cell(1s, 0),
@@ -99,7 +100,7 @@ test "a query sees every paint that started before it, whoever else is waiting" 
   callers: Callers,
   held: Seconds,
 ) {
-  create("m", 8, :meadow, 256)
+  store.create("m", 8, :meadow, 256)
   _ = tasks.all(
     () => hold_map(Duration.from_seconds(held)),
     () => {
@@ -121,7 +122,7 @@ fn keep_taking_turns(start: Duration) {
   began = Clock.monotonic()
   while Clock.monotonic() - began < 2m {
     folder = io.Folder.open_to_edit("m")
-    held = turns.lock_to_paint(folder, folder.open_to_write(pages_name, create: false))
+    held = lock_to_paint(folder, folder.open_to_write("pages", create: false))
     _ = tasks.sleep(1s)
     _ = take held
     _ = tasks.sleep(100ms)
@@ -129,7 +130,7 @@ fn keep_taking_turns(start: Duration) {
 }
 
 test "paints that keep overlapping don't keep a query out" {
-  create("m", 8, :meadow, 256)
+  store.create("m", 8, :meadow, 256)
   began = Clock.monotonic()
   _ = tasks.all(
     () => tasks.map([0s, 200ms, 400ms], start => keep_taking_turns(start)),
@@ -141,8 +142,8 @@ test "paints that keep overlapping don't keep a query out" {
 }
 
 test "queries still run side by side" {
-  create("m", 8, :meadow, 256)
-  first = open("m")
-  second = open("m")
+  store.create("m", 8, :meadow, 256)
+  first = store.open("m")
+  second = store.open("m")
   expect first.header == second.header
 }
