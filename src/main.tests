@@ -73,6 +73,20 @@ test "a painted polygon is there for the next command" with scenarios {
   })
 }
 
+test "a small plot is split into squares, and merged again" with scenarios {
+  with_tool(() => {
+    expect output("create plot --side 8 --cover woodland --page-size 256") == ""
+    expect output("paint plot scrub 0,0 8,0 8,8") == "36 cells changed to scrub\n"
+    expect run_command("create plot --side 16") == failure(1, "\"plot/pages\": it already exists")
+    expect output("check plot") == "side 8\nsquares 22\ntree-pages 1\nfree-pages 0\n"
+    expect output("patch plot 0,7") == "woodland 28\n"
+    expect output("area plot 6,2 1,7") == totals(0, 15, 0, 10)
+
+    expect output("paint plot scrub 0,0 8,8 0,8") == "28 cells changed to scrub\n"
+    expect output("check plot") == "side 8\nsquares 1\ntree-pages 0\nfree-pages 1\n"
+  })
+}
+
 test "freed pages are used again" with scenarios {
   with_tool(() => {
     make_busy_map()
