@@ -7,9 +7,11 @@ import /src/golden {
 import /src/header
 import /src/main { with_tool }
 import /src/model { Grid }
+import /src/tree { PageRef }
 import ./helpers/commands { output, paint_command }
 import ./helpers/interrupted {
-  apply_journal, expect_damaged_journal, foreign_journal, paint_into_journal, varied_history,
+  apply_journal, expect_damaged_journal, foreign_journal, paint_into_journal, record_history,
+  varied_history,
 }
 import ./helpers/maps { Edit, expect_same_as, files_in, journal_file, paint_map_and_model, queries }
 
@@ -92,5 +94,40 @@ test "an unsigned journal is refused if it ends with another paint's header" wit
         }
       }
     }
+  })
+}
+
+// Each paint here leaves no page free, so the root's is the last that it writes, and the rest of
+// its journal can't show that the free list is wrong. The second leaves most of the pages alone.
+test "an unsigned journal is refused if its free list starts on a page that it doesn't match"
+    with scenarios {
+  paints: List<Text> = [paint_command(golden_strokes[0]), "paint m scrub 1,120 3,120 3,127"]
+  with_tool(() => {
+    for step in record_history("--side 128 --page-size 256", paints) {
+      sound = unsigned(step.journal)
+      at = sound.size - 4 - 256
+      own = header.decode(step.after)
+      expect own.free_list is none and own.page_count > 3
+      for number in 1..=own.page_count {
+        stale = header.Header { ..own, free_list: PageRef { number, checksum: 1 } }
+        write_file("m/pages", step.before)
+        write_file("m/journal", concat([sound[..at], stale.encode(), sound[at + 256..]]))
+        expect_damaged_journal(["area m", Edit.touch.arguments])
+      }
+    }
+  })
+}
+
+// The paint changes nothing, so only its own map has the page that its free list starts on.
+test "a sound unsigned journal isn't called damaged for being beside another map" with scenarios {
+  with_tool(() => {
+    write_file("m/pages", golden_pages_after)
+    paint_into_journal("paint m scrub 0,0 0,0 0,0", :not_begun)
+    write_file("m/journal", unsigned(journal_file()))
+    _ = output("check m")
+
+    _ = output("create other --side 128 --page-size 256")
+    write_file("other/journal", journal_file())
+    expect run_command("area other") == foreign_journal()
   })
 }

@@ -102,6 +102,26 @@ test "a parcel's queries don't read the pages of other ground, so damage there d
   })
 }
 
+// The clipped map shares the pages that are wholly inside the parcel, and numbers its own after
+// the map's last. That one is seldom shared, unless the map and the parcel are both large.
+test "a parcel that's nearly all of a large map has patches that add up to its areas"
+    with scenarios {
+  strokes = scattered_strokes(each(0..4), 12)
+  with_tool(() => {
+    _ = output("create m --side 1024 --page-size 256")
+    write_file("parcel", "3,0 1024,2 1021,1024 0,1022 3,0")
+    for stroke in strokes {
+      corners = stroke.shape.map(spot => "{8 * spot.x},{8 * spot.y}")
+      _ = output("paint m {stroke.cover.name} {corners.join(" ")}")
+      areas = output("area m --within parcel").lines()
+      for at, cover in Cover.all {
+        cells = areas[at].trim_prefix("{cover.name} ")
+        expect output("patches m {cover.name} --within parcel").contains("total {cells} in ")
+      }
+    }
+  })
+}
+
 test "a parcel is refused just as a polygon to paint is" with scenarios {
   square = "0,0 4,0 4,4 0,4 0,0"
   with_tool(() => {
