@@ -23,7 +23,7 @@ type Sweep {
 
 // Whether these are the land's patches.
 pub spec fn are_patches_of(found: [Extent], land: Land) -> Bool {
-  found.sum(patch => patch.cells) == land.cells_in(land.whole())
+  found.sum(patch => patch.cells) == land.cells_in(Square.whole(land.side))
     and (every patch in found { is_patch_of(patch, land) })
     and every x: Int, y: Int {
       if land.has(x, y) { count_patches_with(found, land, x, y) == 1 }
@@ -35,7 +35,7 @@ pub spec fn is_patch_of(patch: Extent, land: Land) -> Bool {
   search = land.search(patch.first)
   land.has(patch.first.x, patch.first.y)
     and patch.cells == search.patch_cells()
-    and patch.measures(land.whole(), (x, y) => search.reaches(x, y))
+    and patch.measures(Square.whole(land.side), (x, y) => search.reaches(x, y))
 }
 
 pub spec fn count_patches_with(found: [Extent], land: Land, x: Int, y: Int) -> Int {
@@ -57,7 +57,7 @@ pub spec fn are_in_order(found: [Extent]) -> Bool {
 // In this square, the land is just where the node has the cover.
 pub spec fn is_tree_of(land: Land, node: Tree, square: Square, cover: Cover) -> Bool {
   is_whole(land.shelf, node, square.side)
-    and land.whole().rect().encloses(square.rect())
+    and Square.whole(land.side).rect().encloses(square.rect())
     and every x: Int, y: Int {
       if square.rect().has(x, y) {
         land.has(x, y) == (cover_at(land.shelf, node, square, x, y) == cover)
@@ -71,25 +71,25 @@ pub fn patches(root: Tree, side: Side, cover: Cover) -> List<Extent> {
     if succeeds
         and pages_agree_with(land.shelf)
         and land.side == side
-        and is_tree_of(land, root, land.whole(), cover) {
+        and is_tree_of(land, root, Square.whole(land.side), cover) {
       are_patches_of(result, land)
     }
   }
 
   var sweep = Sweep { cover }
   spec fresh = sweep
-  sweep.visit(root, Square { x: 0, y: 0, side })
+  sweep.visit(root, Square.whole(side))
   var found = sweep.labels.extents()
   prove every land: Land {
     if pages_agree_with(land.shelf)
         and land.side == side
-        and is_tree_of(land, root, land.whole(), cover) {
+        and is_tree_of(land, root, Square.whole(land.side), cover) {
       are_patches_of(found, land)
     }
   } by {
-    prove every spot: Point { fresh.is_ready(land, spot, land.whole()) }
-    prove every spot: Point { sweep.has_passed(fresh, land, spot, land.whole()) }
-    prove sweep.has_passed(fresh, land, Point { x: 0, y: 0 }, land.whole())
+    prove every spot: Point { fresh.is_ready(land, spot, Square.whole(land.side)) }
+    prove every spot: Point { sweep.has_passed(fresh, land, spot, Square.whole(land.side)) }
+    prove sweep.has_passed(fresh, land, Point { x: 0, y: 0 }, Square.whole(land.side))
     labels_are_patches(sweep.labels, land, found)
   }
 

@@ -38,5 +38,5 @@ fn sweep(
 
 test "a square gets just the labels of the cells to its north and west" (seed: u16) {
   var frontier = Frontier.new(), labels = Map<(Int, Int), Size>(), rng = random.new(seed)
-  sweep(edit frontier, Square { x: 0, y: 0, side }, edit labels, edit rng)
+  sweep(edit frontier, Square.whole(side), edit labels, edit rng)
 }

@@ -70,6 +70,15 @@ pub data Square { x: Line, y: Line, side: Side } where x + side <= max_side and 
 // Northwest, northeast, southwest or southeast, in that order.
 pub type Quarter = Int where 0 <= it < 4
 
+// All of a map that has this side.
+pub fn Square.whole(side: Side) -> Square {
+  claim every x: Int, y: Int {
+    result.rect().holds(x, y) == (0 <= x < side and 0 <= y < side)
+  }
+
+  Square { x: 0, y: 0, side }
+}
+
 pub fn Square.rect(self) -> Rect {
   Rect { left: @x, top: @y, right: @x + @side, bottom: @y + @side }
 }
@@ -101,4 +110,4 @@ test "rectangles that only touch don't overlap" {
 }
 
 expect Square { x: 8, y: 0, side: 8 }.quarter(2) == Square { x: 8, y: 4, side: 4 }
-expect Square { x: 0, y: 0, side: max_side }.rect().cells() == 1 << 60
+expect Square.whole(max_side).rect().cells() == 1 << 60

@@ -49,7 +49,7 @@ pub fn speckled_map(side: Side, scrub_in_ten: Int, edit rng: random.Rng) -> (Tre
   })
 
   ground = Grid { width: side, cells }
-  (tree_of(ground, Square { x: 0, y: 0, side }, edit rng), ground)
+  (tree_of(ground, Square.whole(side), edit rng), ground)
 }
 
 // Builds a square's tree straight from the cells, and gives about half its Quads a page of their

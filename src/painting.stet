@@ -20,7 +20,7 @@ pub fn paint(take root: Tree, side: Side, polygon: Polygon, cover: Cover) -> Tre
   // Every cell inside the polygon gets the cover, and every other cell keeps its own.
   claim every shelf: Shelf, x: Int, y: Int {
     if succeeds and pages_agree_with(shelf) and 0 <= x < side and 0 <= y < side {
-      whole = Square { x: 0, y: 0, side }
+      whole = Square.whole(side)
       cover_at(shelf, result, whole, x, y)
         == if is_inside(polygon, x, y) { cover } else { cover_at(shelf, old root, whole, x, y) }
     }
@@ -33,7 +33,7 @@ pub fn paint(take root: Tree, side: Side, polygon: Polygon, cover: Cover) -> Tre
     }
   }
 
-  painted = paint_square(root, Outline.of(polygon, Square { x: 0, y: 0, side }), cover)
+  painted = paint_square(root, Outline.of(polygon, Square.whole(side)), cover)
   if painted is :split(_) { saved(painted, side) } else { painted }
 }
 
@@ -109,7 +109,7 @@ pub fn clip(take root: Tree, side: Side, parcel: Polygon, cover: Cover) -> Tree 
   claim if succeeds { result.fits(side) and result is not :split(_) }
   claim every shelf: Shelf {
     if succeeds and pages_agree_with(shelf) and is_whole(shelf, old root, side) {
-      whole = Square { x: 0, y: 0, side }
+      whole = Square.whole(side)
       is_whole(shelf, result, side) and every x: Int, y: Int {
         if whole.rect().has(x, y) {
           (cover_at(shelf, result, whole, x, y) == cover)
@@ -119,7 +119,7 @@ pub fn clip(take root: Tree, side: Side, parcel: Polygon, cover: Cover) -> Tree 
     }
   }
 
-  clipped = clip_square(root, Outline.of(parcel, Square { x: 0, y: 0, side }), cover)
+  clipped = clip_square(root, Outline.of(parcel, Square.whole(side)), cover)
   if clipped is :split(_) { saved(clipped, side) } else { clipped }
 }
 

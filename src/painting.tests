@@ -30,7 +30,7 @@ fn paint_beside_model(strokes: [Stroke]) -> Tree {
     expected.paint(stroke)
 
     var reached = List<u32>()
-    expect_same(root, Square { x: 0, y: 0, side: model.side }, expected, edit reached)
+    expect_same(root, Square.whole(model.side), expected, edit reached)
     expect reached.sorted() == Pages.used.keys().sorted()
   }
 

@@ -39,7 +39,7 @@ pub fn around(root: Tree, side: Side, spot: Point, cache_bytes: Size = usual_cac
     }
   }
 
-  whole = Square { x: 0, y: 0, side }
+  whole = Square.whole(side)
   cell = Rect.of_cell(spot)
   cover = cover_of(root, whole, cell)
   var flood = Flood { cover, map_side: side, marks: Marks.new(root, whole, cache_bytes) }

@@ -3,7 +3,7 @@ import ./model { Corners, points, small_side }
 
 // Narrows the outline toward the cell until it has an answer.
 fn covers(polygon: Polygon, side: Int, x: Int, y: Int) -> Bool {
-  var outline = Outline.of(polygon, Square { x: 0, y: 0, side })
+  var outline = Outline.of(polygon, Square.whole(side))
   while outline.coverage() is :partly {
     square = outline.square
     half = square.side / 2

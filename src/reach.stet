@@ -16,13 +16,11 @@ pub spec fn is_within(parcel: Polygon?, x: Int, y: Int) -> Bool {
 // The cells of one cover, in a parcel or else on the whole map.
 pub spec data Land { shelf: Shelf, root: Tree, side: Side, cover: Cover, parcel: Polygon? }
 
-pub spec fn Land.whole(self) -> Square { Square { x: 0, y: 0, side: @side } }
-
 pub spec fn Land.has(self, x: Int, y: Int) -> Bool {
   0 <= x < @side
     and 0 <= y < @side
     and is_within(@parcel, x, y)
-    and ground.cover_at(@shelf, @root, @whole(), x, y) == @cover
+    and ground.cover_at(@shelf, @root, Square.whole(@side), x, y) == @cover
 }
 
 pub spec fn Land.cells_in(self, square: Square) -> Int {
@@ -35,10 +33,8 @@ pub spec fn Land.search(self, spot: Point) -> Search {
 
 pub spec data Steps { count: Int }
 
-pub spec fn Search.whole(self) -> Square { Square { x: 0, y: 0, side: @side } }
-
 pub spec fn Search.cover_at(self, x: Int, y: Int) -> Cover? {
-  ground.cover_at(@shelf, @root, @whole(), x, y)
+  ground.cover_at(@shelf, @root, Square.whole(@side), x, y)
 }
 
 // The cell is on the map and in the parcel, and has the spot's cover.

@@ -100,8 +100,6 @@ fn Store.clip(self, parcel: Polygon, cover: Cover) -> Clipped {
   Clipped { map: self, scratch, root }
 }
 
-fn Store.square(self) -> Square { Square { x: 0, y: 0, side: @header.side } }
-
 // The map's whole tree is on the shelf, and so is each page that has been loaded or saved.
 spec fn Store.is_read_from(self, shelf: Shelf) -> Bool {
   pages_agree_with(shelf) and is_whole(shelf, @header.root, @header.side)
@@ -122,7 +120,7 @@ pub fn Store.areas(self, a: Point, b: Point) -> Areas {
 
   // A rectangle that runs off the map is refused, and no other is taken for one. The refusal names
   // the first of the two corners that's off it.
-  claim (fails OffTheMap(_)) == not @square().rect().encloses(rect)
+  claim (fails OffTheMap(_)) == not Square.whole(@header.side).rect().encloses(rect)
   claim if fails OffTheMap(e) {
     e.point == if max(a.x, a.y) > @header.side { a } else { b }
   }
@@ -131,13 +129,15 @@ pub fn Store.areas(self, a: Point, b: Point) -> Areas {
   claim if succeeds { result.total() == rect.cells() }
   claim every shelf: Shelf, cover: Cover {
     if succeeds and @is_read_from(shelf) {
-      result.of(cover) == count_cells(shelf, @header.root, @square(), rect, cover)
+      result.of(cover) == count_cells(shelf, @header.root, Square.whole(@header.side), rect, cover)
     }
   }
 
   @check_corner(a)
   @check_corner(b)
-  with Pages = self { survey.areas_in(@header.root, @square(), Rect.between(a, b)) }
+  with Pages = self {
+    survey.areas_in(@header.root, Square.whole(@header.side), Rect.between(a, b))
+  }
 }
 
 pub fn Store.parcel_areas(self, parcel: Polygon) -> Areas {
@@ -145,12 +145,12 @@ pub fn Store.parcel_areas(self, parcel: Polygon) -> Areas {
 
   // The areas add up to the parcel's cells, and each is an exact count of those with its cover.
   claim if succeeds {
-    result.total() == survey.cells_inside(parcel, Square { x: 0, y: 0, side: @header.side })
+    result.total() == survey.cells_inside(parcel, Square.whole(@header.side))
   }
 
   claim every shelf: Shelf, cover: Cover {
     if succeeds and @is_read_from(shelf) {
-      result.of(cover) == @land(shelf, cover, parcel).cells_in(@square())
+      result.of(cover) == @land(shelf, cover, parcel).cells_in(Square.whole(@header.side))
     }
   }
 
@@ -174,11 +174,17 @@ pub fn Store.patch(self, spot: Point, parcel: Polygon?) -> Patch {
 
   Header { side, root, .. } = @header
   if parcel is some(rings) { @check_corners(rings) }
-  if not @square().rect().has(spot.x, spot.y) { fail OffTheMap { point: spot, side } }
+  if not Square.whole(@header.side).rect().has(spot.x, spot.y) {
+    fail OffTheMap { point: spot, side }
+  }
+
   rings = parcel else return with Pages = self { patch.around(root, side, spot) }
   if not polygon.has_cell(rings, spot) { fail OutsideParcel { cell: spot } }
 
-  cover = with Pages = self { patch.cover_of(root, @square(), Rect.of_cell(spot)) }
+  cover = with Pages = self {
+    patch.cover_of(root, Square.whole(@header.side), Rect.of_cell(spot))
+  }
+
   clipped = @clip(rings, cover)
   prove every shelf: Shelf {
     if @is_read_from(shelf) {
@@ -301,7 +307,8 @@ fn Store.commit_polygon(self, folder: io.Folder, polygon: Polygon, cover: Cover)
   // The count is of the cells inside the polygon that had another cover.
   claim every shelf: Shelf {
     if succeeds and @is_read_from(shelf) {
-      result == painting.count_changes(shelf, @header.root, @square(), polygon, cover)
+      result
+        == painting.count_changes(shelf, @header.root, Square.whole(@header.side), polygon, cover)
     }
   }
 
@@ -315,10 +322,10 @@ fn Store.commit_polygon(self, folder: io.Folder, polygon: Polygon, cover: Cover)
   prove every shelf: Shelf {
     if @is_read_from(shelf) {
       painted.area_of(side, cover) - root.area_of(side, cover)
-        == painting.count_changes(shelf, root, @square(), polygon, cover)
+        == painting.count_changes(shelf, root, Square.whole(@header.side), polygon, cover)
     }
   } by {
-    painting.area_grows_by_changes(shelf, root, painted, @square(), polygon, cover)
+    painting.area_grows_by_changes(shelf, root, painted, Square.whole(@header.side), polygon, cover)
   }
 
   painted.areas(side).of(cover) - root.areas(side).of(cover)

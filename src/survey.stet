@@ -60,18 +60,16 @@ pub spec fn cells_inside(parcel: Polygon, square: Square) -> Int {
 // The areas of the parcel's cells.
 pub fn areas_within(root: Tree, side: Side, parcel: Polygon) -> Areas {
   proved require root.fits(side)
-  claim if succeeds {
-    result.total() == cells_inside(parcel, Square { x: 0, y: 0, side })
-  }
+  claim if succeeds { result.total() == cells_inside(parcel, Square.whole(side)) }
 
   claim every shelf: Shelf, cover: Cover {
     if succeeds and pages_agree_with(shelf) and is_whole(shelf, root, side) {
       land = Land { shelf, root, side, cover, parcel }
-      result.of(cover) == land.cells_in(land.whole())
+      result.of(cover) == land.cells_in(Square.whole(land.side))
     }
   }
 
-  outlined_areas(root, Outline.of(parcel, Square { x: 0, y: 0, side }))
+  outlined_areas(root, Outline.of(parcel, Square.whole(side)))
 }
 
 // The areas of the cells that the outline takes from its square, for which `node` stands.

@@ -5,7 +5,7 @@ import ./pages { PageChanges, Pages }
 
 with Pages, PageChanges = MemoryPages {}
 
-const whole = Square { x: 0, y: 0, side: model.side }
+const whole = Square.whole(model.side)
 
 test "any rectangle has the model's areas" (seed: u16, corners: List<(Spot, Spot)>) {
   (root, expected) = paint_both(scattered_strokes(seed, 4))

@@ -14,7 +14,7 @@ proof fn quarters_are_trees(land: Land, node: Tree, square: Square, cover: Cover
 
 // Whether the square is on the map, and all land, or else has none.
 spec fn is_all(land: Land, square: Square, is_land: Bool) -> Bool {
-  land.whole().rect().encloses(square.rect()) and every x: Int, y: Int {
+  Square.whole(land.side).rect().encloses(square.rect()) and every x: Int, y: Int {
     if square.rect().holds(x, y) { land.has(x, y) == is_land }
   }
 }
@@ -59,7 +59,7 @@ spec fn neighbors_are_merged(labels: Labels) -> Bool {
 }
 
 spec fn Sweep.is_sound(self, land: Land, spot: Point) -> Bool {
-  @labels.is_sound(land.whole())
+  @labels.is_sound(Square.whole(land.side))
     and (every x: Int, y: Int {
       (@labels.label_at(x, y) is not none) == (@is_past(x, y) and land.has(x, y))
     })
@@ -121,7 +121,7 @@ spec fn Sweep.is_filling(
   label: Size,
 ) -> Bool {
   @is_taking(before, leaf)
-    and @labels.is_sound(land.whole())
+    and @labels.is_sound(Square.whole(land.side))
     and (every x: Int, y: Int {
       @labels.label_at(x, y)
         == if leaf.rect().holds(x, y) { some(label) } else { before.labels.label_at(x, y) }
@@ -166,7 +166,7 @@ proof fn filling_starts(
   touched: Size?,
 ) {
   require before.is_ready(land, spot, leaf), before.has_neighbors(land, spot, leaf)
-  require after.is_taking(before, leaf), after.labels.is_sound(land.whole())
+  require after.is_taking(before, leaf), after.labels.is_sound(Square.whole(land.side))
   require after.labels.adds(before.labels, leaf.rect(), label)
   require every step: Int {
     after.frontier.label_at(step) == before.frontier.label_at(step)
@@ -206,7 +206,7 @@ proof fn filling_goes_on(
 ) {
   require before.has_neighbors(land, spot, leaf),
     earlier.is_filling(before, land, spot, leaf, label)
-  require after.is_taking(before, leaf), after.labels.is_sound(land.whole())
+  require after.is_taking(before, leaf), after.labels.is_sound(Square.whole(land.side))
   require after.labels.merges(earlier.labels, label, other)
   require every step: Int {
     after.frontier.label_at(step) == earlier.frontier.label_at(step)
@@ -321,12 +321,12 @@ spec fn has_all_land(labels: Labels, land: Land) -> Bool {
 }
 
 proof fn labels_are_patches(labels: Labels, land: Land, found: [Extent]) {
-  require has_all_land(labels, land), labels.are_listed_in(found, land.whole())
+  require has_all_land(labels, land), labels.are_listed_in(found, Square.whole(land.side))
   require every spot: Point { roots_are_joined(labels, land, spot) }
   claim are_patches_of(found, land)
 
   ground.count_same(
-    land.whole(),
+    Square.whole(land.side),
     (x, y) => labels.label_at(x, y) is not none,
     (x, y) => land.has(x, y),
   )
@@ -351,7 +351,7 @@ spec fn is_root_of(labels: Labels, land: Land, spot: Point) -> Bool {
 proof fn root_is_patch(labels: Labels, land: Land, patch: Extent) {
   require has_all_land(labels, land), roots_are_joined(labels, land, patch.first)
   require labels.root_at(patch.first.x, patch.first.y) is some(root)
-    and labels.measures(land.whole(), root, patch)
+    and labels.measures(Square.whole(land.side), root, patch)
   claim is_patch_of(patch, land) and is_root_of(labels, land, patch.first)
 
   search = land.search(patch.first)
@@ -366,7 +366,7 @@ proof fn root_is_patch(labels: Labels, land: Land, patch: Extent) {
   prove is_root_of(labels, land, patch.first)
   same_cells_same_extent(
     patch,
-    land.whole(),
+    Square.whole(land.side),
     (x, y) => labels.root_at(x, y) == own,
     (x, y) => search.reaches(x, y),
   )

@@ -4,7 +4,7 @@ part of patch
 // Whether the node is the search's own tree for this square.
 spec fn has_node(search: Search, node: Tree, square: Square) -> Bool {
   is_whole(search.shelf, node, square.side)
-    and search.whole().rect().encloses(square.rect())
+    and Square.whole(search.side).rect().encloses(square.rect())
     and every x: Int, y: Int {
       if square.rect().has(x, y) {
         cover_at(search.shelf, node, square, x, y) == search.cover_at(x, y)
