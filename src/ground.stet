@@ -56,22 +56,19 @@ pub spec fn is_whole(shelf: Shelf, node: Tree, side: Int) -> Bool {
     and (every at in 0..4 { is_whole(shelf, quad.quarters[at], side / 2) })
 }
 
-// Counts, one by one, the square's cells that are in `rect` and have this cover.
-pub spec fn count_cells(shelf: Shelf, node: Tree, square: Square, rect: Rect, cover: Cover) -> Int {
-  range_list(square.y, square.y + square.side)
-    .sum(y => count_in_row(shelf, node, square, rect, cover, y))
+// Counts, one by one, the square's cells that pass a test. Every count of cells in a claim is one
+// of these, and proofs/cells.stet has what's known about them all.
+pub spec fn count_where(square: Square, has: fn(Int, Int) -> Bool) -> Int {
+  range_list(square.y, square.y + square.side).sum(y => count_row_where(square, has, y))
 }
 
-pub spec fn count_in_row(
-  shelf: Shelf,
-  node: Tree,
-  square: Square,
-  rect: Rect,
-  cover: Cover,
-  y: Int,
-) -> Int {
-  range_list(square.x, square.x + square.side)
-    .count(x => is_counted(shelf, node, square, rect, cover, x, y))
+spec fn count_row_where(square: Square, has: fn(Int, Int) -> Bool, y: Int) -> Int {
+  range_list(square.x, square.x + square.side).count(x => has(x, y))
+}
+
+// The number of the square's cells that are in `rect` and have this cover.
+pub spec fn count_cells(shelf: Shelf, node: Tree, square: Square, rect: Rect, cover: Cover) -> Int {
+  count_where(square, (x, y) => is_counted(shelf, node, square, rect, cover, x, y))
 }
 
 spec fn is_counted(
@@ -86,15 +83,6 @@ spec fn is_counted(
   rect.left <= x < rect.right
     and rect.top <= y < rect.bottom
     and cover_at(shelf, node, square, x, y) == cover
-}
-
-// Counts, one by one, the square's cells that pass a test.
-pub spec fn count_where(square: Square, has: fn(Int, Int) -> Bool) -> Int {
-  range_list(square.y, square.y + square.side).sum(y => count_row_where(square, has, y))
-}
-
-spec fn count_row_where(square: Square, has: fn(Int, Int) -> Bool, y: Int) -> Int {
-  range_list(square.x, square.x + square.side).count(x => has(x, y))
 }
 
 pub spec fn cells_in_both(a: Rect, b: Rect) -> Int { columns_in_both(a, b) * rows_in_both(a, b) }

@@ -37,7 +37,7 @@ pub fn paint(take root: Tree, side: Side, polygon: Polygon, cover: Cover) -> Tre
   if painted is :split(_) { saved(painted, side) } else { painted }
 }
 
-// Counts, one by one, the cells that are inside the polygon and don't have the cover yet.
+// The number of cells that are inside the polygon and don't have the cover yet.
 pub spec fn count_changes(
   shelf: Shelf,
   root: Tree,
@@ -45,20 +45,10 @@ pub spec fn count_changes(
   polygon: [Ring],
   cover: Cover,
 ) -> Int {
-  range_list(whole.y, whole.y + whole.side)
-    .sum(y => count_changes_in_row(shelf, root, whole, polygon, cover, y))
-}
-
-spec fn count_changes_in_row(
-  shelf: Shelf,
-  root: Tree,
-  whole: Square,
-  polygon: [Ring],
-  cover: Cover,
-  y: Int,
-) -> Int {
-  range_list(whole.x, whole.x + whole.side)
-    .count(x => is_inside(polygon, x, y) and cover_at(shelf, root, whole, x, y) != cover)
+  ground.count_where(
+    whole,
+    (x, y) => is_inside(polygon, x, y) and cover_at(shelf, root, whole, x, y) != cover,
+  )
 }
 
 fn paint_square(take node: Tree, outline: Outline, cover: Cover) -> Tree {

@@ -63,13 +63,9 @@ pub spec fn Search.reaches(self, x: Int, y: Int) -> Bool {
   any steps: Steps { steps.count >= 0 and @reaches_in(steps.count, x, y) }
 }
 
-// Counts, one by one, the cells that some walk reaches.
+// The number of cells that some walk reaches.
 pub spec fn Search.patch_cells(self) -> Int {
-  range_list(0, @side).sum(y => @patch_cells_in_row(y))
-}
-
-pub spec fn Search.patch_cells_in_row(self, y: Int) -> Int {
-  range_list(0, @side).count(x => @reaches(x, y))
+  ground.count_where(Square.whole(@side), (x, y) => @reaches(x, y))
 }
 
 proof fn walk_reaches(search: Search, steps: Steps, x: Int, y: Int) {
@@ -170,7 +166,8 @@ pub proof fn same_cells_same_patch(a: Search, b: Search) {
   }
 
   prove every x: Int, y: Int { a.reaches(x, y) == b.reaches(x, y) }
-  prove every y in 0..a.side { a.patch_cells_in_row(y) == b.patch_cells_in_row(y) }
+
+  ground.count_same(Square.whole(a.side), (x, y) => a.reaches(x, y), (x, y) => b.reaches(x, y))
 }
 
 proof fn same_cells_same_walks(a: Search, b: Search, steps: Int, x: Int, y: Int) {

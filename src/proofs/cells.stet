@@ -1,4 +1,4 @@
-// Facts about counts of any cells, whatever the tree.
+// Facts about counts of any cells, whatever the tree. Only these proofs look at a count's rows.
 part of ground
 
 pub proof fn count_same(square: Square, a: fn(Int, Int) -> Bool, b: fn(Int, Int) -> Bool) {
@@ -41,6 +41,15 @@ pub proof fn count_rect(square: Square, rect: Rect, has: fn(Int, Int) -> Bool) {
       .sum(y => if rect.top <= y < rect.bottom { width } else { 0 })
 }
 
+proof fn count_between(from: Int, to: Int, low: Int, high: Int) {
+  claim range_list(from, to).count(at => low <= at < high) == max(min(to, high) - max(from, low), 0)
+}
+
+proof fn sum_between(from: Int, to: Int, low: Int, high: Int, each_one: Int) {
+  claim range_list(from, to).sum(at => if low <= at < high { each_one } else { 0 })
+    == each_one * max(min(to, high) - max(from, low), 0)
+}
+
 pub proof fn count_where_by_quarters(square: Square, has: fn(Int, Int) -> Bool) {
   require square.side > 1
   claim count_where(square, has)
@@ -68,34 +77,16 @@ proof fn count_half_where(square: Square, has: fn(Int, Int) -> Bool, west: Int) 
   }
 }
 
-// The area that a tree records for a cover is the number of cells that have it.
-pub proof fn count_cover(
-  shelf: Shelf,
-  node: Tree,
-  square: Square,
-  cover: Cover,
-  has: fn(Int, Int) -> Bool,
-) {
-  require is_whole(shelf, node, square.side)
-  require every x: Int, y: Int {
-    if square.rect().has(x, y) { has(x, y) == (cover_at(shelf, node, square, x, y) == cover) }
-  }
-
-  claim count_where(square, has) == node.area_of(square.side, cover)
-
-  count_in_whole(shelf, node, square, square.rect(), cover)
-  prove every y in square.y..square.y + square.side {
-    count_row_where(square, has, y) == count_in_row(shelf, node, square, square.rect(), cover, y)
-  }
-}
-
 pub proof fn count_both(
   square: Square,
   a: fn(Int, Int) -> Bool,
   b: fn(Int, Int) -> Bool,
   both: fn(Int, Int) -> Bool,
 ) {
-  require every x: Int, y: Int { Int(both(x, y)) == Int(a(x, y)) + Int(b(x, y)) }
+  require every x: Int, y: Int {
+    if square.rect().has(x, y) { Int(both(x, y)) == Int(a(x, y)) + Int(b(x, y)) }
+  }
+
   claim count_where(square, both) == count_where(square, a) + count_where(square, b)
 
   prove every y in square.y..square.y + square.side {

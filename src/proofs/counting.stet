@@ -54,37 +54,19 @@ proof fn count_outside(shelf: Shelf, node: Tree, square: Square, rect: Rect, cov
   require square.rect().overlap(rect) is none
   claim count_cells(shelf, node, square, rect, cover) == 0
 
-  prove every y in square.y..square.y + square.side {
-    count_in_row(shelf, node, square, rect, cover, y) == 0
-  }
+  count_none(square, (x, y) => is_counted(shelf, node, square, rect, cover, x, y))
 }
 
 proof fn count_in_leaf(shelf: Shelf, own: Cover, square: Square, rect: Rect, cover: Cover) {
   claim count_cells(shelf, :leaf(own), square, rect, cover)
     == if own == cover { cells_in_both(square.rect(), rect) } else { 0 }
 
-  width = if own == cover {
-    max(min(square.x + square.side, rect.right) - max(square.x, rect.left), 0)
+  if own == cover and square.rect().overlap(rect) is some(common) {
+    prove common.cells() == cells_in_both(square.rect(), rect)
+    count_rect(square, common, (x, y) => is_counted(shelf, :leaf(own), square, rect, cover, x, y))
   } else {
-    0
+    count_none(square, (x, y) => is_counted(shelf, :leaf(own), square, rect, cover, x, y))
   }
-
-  count_between(square.x, square.x + square.side, rect.left, rect.right)
-  prove every y in square.y..square.y + square.side {
-    count_in_row(shelf, :leaf(own), square, rect, cover, y)
-      == if rect.top <= y < rect.bottom { width } else { 0 }
-  }
-
-  sum_between(square.y, square.y + square.side, rect.top, rect.bottom, width)
-}
-
-pub proof fn count_between(from: Int, to: Int, low: Int, high: Int) {
-  claim range_list(from, to).count(at => low <= at < high) == max(min(to, high) - max(from, low), 0)
-}
-
-pub proof fn sum_between(from: Int, to: Int, low: Int, high: Int, each_one: Int) {
-  claim range_list(from, to).sum(at => if low <= at < high { each_one } else { 0 })
-    == each_one * max(min(to, high) - max(from, low), 0)
 }
 
 proof fn count_by_quarters(
@@ -99,83 +81,23 @@ proof fn count_by_quarters(
   claim count_cells(shelf, node, square, rect, cover)
     == count_in_quarters(shelf, quad, square, rect, cover)
 
-  split_half(shelf, node, quad, square, rect, cover, 0)
-  split_half(shelf, node, quad, square, rect, cover, 2)
-}
-
-// The northern or the southern half of the square, whose quarters are `west` and `west + 1`.
-proof fn split_half(
-  shelf: Shelf,
-  node: Tree,
-  quad: Quad,
-  square: Square,
-  rect: Rect,
-  cover: Cover,
-  west: Int,
-) {
-  require quad_of(shelf, node) == quad, square.side > 1, west == 0 or west == 2
-
-  spec top = square.quarter(west).y
-  spec bottom = top + square.side / 2
-  claim range_list(top, bottom).sum(y => count_in_row(shelf, node, square, rect, cover, y))
-    == count_cells(shelf, quad.quarters[west], square.quarter(west), rect, cover)
-      + count_cells(shelf, quad.quarters[west + 1], square.quarter(west + 1), rect, cover)
-
-  (west_node, west_square) = (quad.quarters[west], square.quarter(west))
-  (east_node, east_square) = (quad.quarters[west + 1], square.quarter(west + 1))
-  prove every y in top..bottom {
-    count_in_row(shelf, node, square, rect, cover, y)
-      == count_in_row(shelf, west_node, west_square, rect, cover, y)
-        + count_in_row(shelf, east_node, east_square, rect, cover, y)
+  count_where_by_quarters(square, (x, y) => is_counted(shelf, node, square, rect, cover, x, y))
+  prove every at in 0..4 {
+    count_where(square.quarter(at), (x, y) => is_counted(shelf, node, square, rect, cover, x, y))
+      == count_cells(shelf, quad.quarters[at], square.quarter(at), rect, cover)
   } by {
-    split_row(shelf, node, quad, square, rect, cover, west, y)
+    inner = quad.quarters[at]
+    part = square.quarter(at)
+    count_same(
+      part,
+      (x, y) => is_counted(shelf, node, square, rect, cover, x, y),
+      (x, y) => is_counted(shelf, inner, part, rect, cover, x, y),
+    )
   }
 }
 
-proof fn split_row(
-  shelf: Shelf,
-  node: Tree,
-  quad: Quad,
-  square: Square,
-  rect: Rect,
-  cover: Cover,
-  west: Int,
-  y: Int,
-) {
-  require quad_of(shelf, node) == quad, square.side > 1, west == quarter_with(square, square.x, y)
-  claim count_in_row(shelf, node, square, rect, cover, y)
-    == count_in_row(shelf, quad.quarters[west], square.quarter(west), rect, cover, y)
-      + count_in_row(shelf, quad.quarters[west + 1], square.quarter(west + 1), rect, cover, y)
-
-  (west_node, west_square) = (quad.quarters[west], square.quarter(west))
-  (east_node, east_square) = (quad.quarters[west + 1], square.quarter(west + 1))
-  count_in_two(
-    square.x,
-    square.x + square.side / 2,
-    square.x + square.side,
-    x => is_counted(shelf, node, square, rect, cover, x, y),
-    x => is_counted(shelf, west_node, west_square, rect, cover, x, y),
-    x => is_counted(shelf, east_node, east_square, rect, cover, x, y),
-  )
-}
-
-proof fn count_in_two(
-  from: Int,
-  middle: Int,
-  to: Int,
-  all: fn(Int) -> Bool,
-  first: fn(Int) -> Bool,
-  second: fn(Int) -> Bool,
-) {
-  require from <= middle <= to
-  require every at in from..middle { all(at) == first(at) }
-  require every at in middle..to { all(at) == second(at) }
-  claim range_list(from, to).count(all)
-    == range_list(from, middle).count(first) + range_list(middle, to).count(second)
-}
-
 // The areas that a tree records are those of its cells.
-pub proof fn count_in_whole(shelf: Shelf, node: Tree, square: Square, rect: Rect, cover: Cover) {
+proof fn count_in_whole(shelf: Shelf, node: Tree, square: Square, rect: Rect, cover: Cover) {
   require is_whole(shelf, node, square.side), rect.encloses(square.rect())
   decreases square.side
   claim count_cells(shelf, node, square, rect, cover) == node.area_of(square.side, cover)
@@ -189,6 +111,25 @@ pub proof fn count_in_whole(shelf: Shelf, node: Tree, square: Square, rect: Rect
     count_in_whole(shelf, quad.quarters[2], square.quarter(2), rect, cover)
     count_in_whole(shelf, quad.quarters[3], square.quarter(3), rect, cover)
   }
+}
+
+// The area that a tree records for a cover is the number of cells that have it.
+pub proof fn count_cover(
+  shelf: Shelf,
+  node: Tree,
+  square: Square,
+  cover: Cover,
+  has: fn(Int, Int) -> Bool,
+) {
+  require is_whole(shelf, node, square.side)
+  require every x: Int, y: Int {
+    if square.rect().has(x, y) { has(x, y) == (cover_at(shelf, node, square, x, y) == cover) }
+  }
+
+  claim count_where(square, has) == node.area_of(square.side, cover)
+
+  count_in_whole(shelf, node, square, square.rect(), cover)
+  count_same(square, has, (x, y) => is_counted(shelf, node, square, square.rect(), cover, x, y))
 }
 
 // A square in which the tree records no area for a cover has no cell with it.
@@ -218,9 +159,7 @@ pub proof fn count_in_cell(shelf: Shelf, node: Tree, square: Square, cell: Rect,
   require cover_at(shelf, node, square, cell.left, cell.top) != cover
   claim count_cells(shelf, node, square, cell, cover) == 0
 
-  prove every y in square.y..square.y + square.side {
-    count_in_row(shelf, node, square, cell, cover, y) == 0
-  }
+  count_none(square, (x, y) => is_counted(shelf, node, square, cell, cover, x, y))
 }
 
 pub proof fn overlap_by_quarters(square: Square, rect: Rect) {

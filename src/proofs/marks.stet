@@ -12,7 +12,7 @@ pub spec fn place_of(node: Tree, square: Square) -> Place? {
   }
 }
 
-pub spec fn is_in_any(rects: [Rect], x: Int, y: Int) -> Bool { rects.any(rect => rect.has(x, y)) }
+pub spec fn is_in_any(rects: [Rect], x: Int, y: Int) -> Bool { rects.any(rect => rect.holds(x, y)) }
 
 // How many marks come before those inside a quarter. With 4, it's all of the Quad's.
 pub spec fn marks_before(quad: Quad, at: Int) -> Int {

@@ -73,11 +73,24 @@ pub proof fn area_grows_by_changes(
   claim after.area_of(whole.side, cover) - before.area_of(whole.side, cover)
     == count_changes(shelf, before, whole, polygon, cover)
 
-  ground.count_in_whole(shelf, before, whole, whole.rect(), cover)
-  ground.count_in_whole(shelf, after, whole, whole.rect(), cover)
-  prove every y in whole.y..whole.y + whole.side {
-    ground.count_in_row(shelf, after, whole, whole.rect(), cover, y)
-      == ground.count_in_row(shelf, before, whole, whole.rect(), cover, y)
-        + count_changes_in_row(shelf, before, whole, polygon, cover, y)
-  }
+  ground.count_cover(
+    shelf,
+    before,
+    whole,
+    cover,
+    (x, y) => cover_at(shelf, before, whole, x, y) == cover,
+  )
+  ground.count_cover(
+    shelf,
+    after,
+    whole,
+    cover,
+    (x, y) => cover_at(shelf, after, whole, x, y) == cover,
+  )
+  ground.count_both(
+    whole,
+    (x, y) => cover_at(shelf, before, whole, x, y) == cover,
+    (x, y) => is_inside(polygon, x, y) and cover_at(shelf, before, whole, x, y) != cover,
+    (x, y) => cover_at(shelf, after, whole, x, y) == cover,
+  )
 }

@@ -28,12 +28,8 @@ spec fn leads_to(search: Search, strip: Rect) -> Bool {
   }
 }
 
-spec fn count_filled(leaves: [Rect], side: Int) -> Int {
-  range_list(0, side).sum(y => count_filled_in_row(leaves, side, y))
-}
-
-spec fn count_filled_in_row(leaves: [Rect], side: Int, y: Int) -> Int {
-  range_list(0, side).count(x => is_in_any(leaves, x, y))
+spec fn count_filled(leaves: [Rect], side: Side) -> Int {
+  ground.count_where(Square.whole(side), (x, y) => is_in_any(leaves, x, y))
 }
 
 // All that has been filled is in the patch, and has been counted once.
@@ -104,7 +100,7 @@ spec fn lead_out(strips: [Rect], first: Size, square: Square) -> Bool {
   every at in first..strips.size { not square.rect().encloses(strips[at]) }
 }
 
-proof fn leaf_adds_its_cells(leaves: [Rect], leaf: Rect, side: Int) {
+proof fn leaf_adds_its_cells(leaves: [Rect], leaf: Rect, side: Side) {
   require leaf.right <= side, leaf.bottom <= side
   require every x: Int, y: Int {
     if leaf.has(x, y) { not is_in_any(leaves, x, y) }
@@ -113,17 +109,13 @@ proof fn leaf_adds_its_cells(leaves: [Rect], leaf: Rect, side: Int) {
   claim count_filled(leaves + [leaf], side)
     == count_filled(leaves, side) + (leaf.right - leaf.left) * (leaf.bottom - leaf.top)
 
-  width = leaf.right - leaf.left
-  ground.count_between(0, side, leaf.left, leaf.right)
-  prove every y in 0..side {
-    count_filled_in_row(leaves + [leaf], side, y)
-      == count_filled_in_row(leaves, side, y) + if leaf.top <= y < leaf.bottom { width } else { 0 }
-  }
-
-  ground.sum_between(0, side, leaf.top, leaf.bottom, width)
-  prove count_filled(leaves + [leaf], side)
-    == count_filled(leaves, side)
-      + range_list(0, side).sum(y => if leaf.top <= y < leaf.bottom { width } else { 0 })
+  ground.count_rect(Square.whole(side), leaf, (x, y) => leaf.holds(x, y))
+  ground.count_both(
+    Square.whole(side),
+    (x, y) => is_in_any(leaves, x, y),
+    (x, y) => leaf.holds(x, y),
+    (x, y) => is_in_any(leaves + [leaf], x, y),
+  )
 }
 
 // Once no cell is due, the flood has the whole patch.
@@ -138,9 +130,11 @@ proof fn patch_is_filled(search: Search, leaves: [Rect], cells: Int) {
     walk_is_filled(search, leaves, steps.count, x, y)
   }
 
-  prove every y in 0..search.side {
-    count_filled_in_row(leaves, search.side, y) == search.patch_cells_in_row(y)
-  }
+  ground.count_same(
+    Square.whole(search.side),
+    (x, y) => is_in_any(leaves, x, y),
+    (x, y) => search.reaches(x, y),
+  )
 }
 
 proof fn walk_is_filled(search: Search, leaves: [Rect], steps: Int, x: Int, y: Int) {
