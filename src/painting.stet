@@ -9,8 +9,11 @@ import ./cover { Cover }
 import ./grid { Point, Side, Square }
 import ./ground { Shelf, cover_at, is_whole, pages_agree_with }
 import ./pages { PageChanges }
-import ./polygon { Outline, Polygon, Ring, is_inside }
+import ./polygon { Coverage, Outline, Polygon, Ring, is_inside }
 import ./tree { Link, Quad, Quarters, Tree, quarters_fit }
+
+// What a walk does with its polygon and its cover.
+type Job = paint | clip
 
 // Returns the map's new root, which is a leaf or a Link.
 pub fn paint(take root: Tree, side: Side, polygon: Polygon, cover: Cover) -> Tree {
@@ -33,62 +36,7 @@ pub fn paint(take root: Tree, side: Side, polygon: Polygon, cover: Cover) -> Tre
     }
   }
 
-  painted = paint_square(root, Outline.of(polygon, Square.whole(side)), cover)
-  if painted is :split(_) { saved(painted, side) } else { painted }
-}
-
-// The number of cells that are inside the polygon and don't have the cover yet.
-pub spec fn count_changes(
-  shelf: Shelf,
-  root: Tree,
-  whole: Square,
-  polygon: [Ring],
-  cover: Cover,
-) -> Int {
-  ground.count_where(
-    whole,
-    (x, y) => is_inside(polygon, x, y) and cover_at(shelf, root, whole, x, y) != cover,
-  )
-}
-
-fn paint_square(take node: Tree, outline: Outline, cover: Cover) -> Tree {
-  proved require node.fits(outline.square.side)
-  claim if succeeds { result.fits(outline.square.side) }
-  claim every shelf: Shelf {
-    if succeeds and pages_agree_with(shelf) {
-      is_painted(shelf, old node, result, outline.square, outline, cover)
-    }
-  }
-
-  if node is :leaf(current) and current == cover { return node }
-  match outline.coverage() {
-    :outside => node
-    :inside => {
-      free_pages(node)
-      :leaf(cover)
-    }
-    :partly => {
-      square = outline.square
-      var quarters = open(node, square)
-      spec opened = quarters
-      for at in 0..4 {
-        invariant quarters_fit(quarters, square)
-        invariant every later in at..4 { quarters[later] == opened[later] }
-        invariant every shelf: Shelf {
-          if pages_agree_with(shelf) {
-            is_quartered(shelf, old node, opened, square) and every done in 0..at {
-              is_painted(shelf, opened[done], quarters[done], square.quarter(done), outline, cover)
-            }
-          }
-        }
-
-        unpainted = replace(edit quarters[at], :leaf(cover))  // This moves it without a copy.
-        quarters[at] = paint_square(unpainted, outline.within(square.quarter(at)), cover)
-      }
-
-      join_to_fit(square, quarters)
-    }
-  }
+  rewrite(root, side, polygon, cover, :paint)
 }
 
 // Returns the root of a map that has `cover` just where this one has it inside the parcel. Its
@@ -109,16 +57,36 @@ pub fn clip(take root: Tree, side: Side, parcel: Polygon, cover: Cover) -> Tree 
     }
   }
 
-  clipped = clip_square(root, Outline.of(parcel, Square.whole(side)), cover)
-  if clipped is :split(_) { saved(clipped, side) } else { clipped }
+  rewrite(root, side, parcel, cover, :clip)
 }
 
-fn clip_square(take node: Tree, outline: Outline, cover: Cover) -> Tree {
+// The number of cells that are inside the polygon and don't have the cover yet.
+pub spec fn count_changes(
+  shelf: Shelf,
+  root: Tree,
+  whole: Square,
+  polygon: [Ring],
+  cover: Cover,
+) -> Int {
+  ground.count_where(
+    whole,
+    (x, y) => is_inside(polygon, x, y) and cover_at(shelf, root, whole, x, y) != cover,
+  )
+}
+
+fn rewrite(take root: Tree, side: Side, polygon: Polygon, cover: Cover, job: Job) -> Tree {
+  proved require root.fits(side)
+
+  rewritten = rewrite_square(root, Outline.of(polygon, Square.whole(side)), cover, job)
+  if rewritten is :split(_) { saved(rewritten, side) } else { rewritten }
+}
+
+fn rewrite_square(take node: Tree, outline: Outline, cover: Cover, job: Job) -> Tree {
   proved require node.fits(outline.square.side)
   claim if succeeds { result.fits(outline.square.side) }
   claim every shelf: Shelf {
     if succeeds and pages_agree_with(shelf) {
-      is_clipped(shelf, old node, result, outline.square, outline, cover)
+      is_rewritten(shelf, old node, result, outline.square, outline, cover, job)
     }
   }
 
@@ -130,12 +98,14 @@ fn clip_square(take node: Tree, outline: Outline, cover: Cover) -> Tree {
     ground.no_area_means_no_cell(shelf, node, outline.square, cover, x, y)
   }
 
-  blank = Tree.leaf(if cover is :meadow { :woodland } else { :meadow })
-  if node.plainly_lacks(cover) { return blank }
-  match outline.coverage() {
-    :outside => blank
-    :inside => node
-    :partly => {
+  match step_for(node, outline.coverage(), cover, job) {
+    :keep => node
+    :fill => {
+      free_pages(node)
+      :leaf(cover)
+    }
+    :blank => :leaf(other_than(cover))
+    :quarter => {
       square = outline.square
       var quarters = open(node, square)
       spec opened = quarters
@@ -145,18 +115,50 @@ fn clip_square(take node: Tree, outline: Outline, cover: Cover) -> Tree {
         invariant every shelf: Shelf {
           if pages_agree_with(shelf) {
             is_quartered(shelf, old node, opened, square) and every done in 0..at {
-              is_clipped(shelf, opened[done], quarters[done], square.quarter(done), outline, cover)
+              part = square.quarter(done)
+              is_rewritten(shelf, opened[done], quarters[done], part, outline, cover, job)
             }
           }
         }
 
-        whole = replace(edit quarters[at], :leaf(cover))
-        quarters[at] = clip_square(whole, outline.within(square.quarter(at)), cover)
+        // `replace` moves the quarter out without a copy. The leaf only holds its place.
+        quarter = replace(edit quarters[at], :leaf(cover))
+        quarters[at] = rewrite_square(quarter, outline.within(square.quarter(at)), cover, job)
       }
 
       join_to_fit(square, quarters)
     }
   }
+}
+
+// What becomes of one square.
+type Step =
+  | keep     // It stays as it is.
+  | fill     // It all gets the cover.
+  | blank    // It's left with none of the cover.
+  | quarter  // Each quarter is taken by itself.
+
+fn step_for(node: Tree, coverage: Coverage, cover: Cover, job: Job) -> Step {
+  match job {
+    :paint => match coverage {
+      _ if node is :leaf(current) and current == cover => :keep
+      :outside => :keep
+      :inside => :fill
+      :partly => :quarter
+    }
+    :clip => match coverage {
+      _ if node.plainly_lacks(cover) => :blank
+      :outside => :blank
+      :inside => :keep
+      :partly => :quarter
+    }
+  }
+}
+
+// A clipped map only says where its one cover is, so any other will do for the ground that's cut
+// away. It's always the same one, so that such squares merge.
+fn other_than(cover: Cover) -> Cover {
+  if cover is :meadow { :woodland } else { :meadow }
 }
 
 fn open(take node: Tree, square: Square) -> Quarters {

@@ -1,6 +1,21 @@
 // What each step of painting guarantees to the next.
 part of painting
 
+spec fn is_rewritten(
+  shelf: Shelf,
+  before: Tree,
+  after: Tree,
+  square: Square,
+  outline: Outline,
+  cover: Cover,
+  job: Job,
+) -> Bool {
+  match job {
+    :paint => is_painted(shelf, before, after, square, outline, cover)
+    :clip => is_clipped(shelf, before, after, square, outline, cover)
+  }
+}
+
 spec fn is_painted(
   shelf: Shelf,
   before: Tree,
