@@ -13,7 +13,7 @@ fn expect_same_patches(root: Tree, ground: Grid) {
     expect found == ground.patches(cover)
     expect found.sum(one => one.cells) == root.areas(ground.width).of(cover)
     for one in found {
-      expect patch.around(root, ground.width, one.first).cells == one.cells
+      expect patch.cells_around(root, ground.width, one.first, cover) == one.cells
     }
   }
 }

@@ -26,35 +26,40 @@ type Flood {
   marks: Marks,
 }
 
-// The patch that has the cell `spot`.
-pub fn around(root: Tree, side: Side, spot: Point, cache_bytes: Size = usual_cache_bytes) -> Patch {
+// The size of the patch that has the cell `spot`, whose cover is `cover`.
+pub fn cells_around(
+  root: Tree,
+  side: Side,
+  spot: Point,
+  cover: Cover,
+  cache_bytes: Size = usual_cache_bytes,
+) -> Int {
   require spot.x < side and spot.y < side
   proved require root.fits(side) and root is not :split(_)
 
-  // The patch has the spot's cover, and just the cells that a walk within that cover can reach.
+  // The patch has just the cells that a walk within the spot's cover can reach.
   claim every shelf: Shelf {
-    if succeeds and pages_agree_with(shelf) and is_whole(shelf, root, side) {
-      search = Search { shelf, root, side, spot }
-      result.cover == search.cover_at(spot.x, spot.y) and result.cells == search.patch_cells()
-    }
+    search = Search { shelf, root, side, spot }
+    if succeeds and is_search_for(search, cover) { result == search.patch_cells() }
   }
 
   whole = Square.whole(side)
   cell = Rect.of_cell(spot)
-  cover = cover_of(root, whole, cell)
   var flood = Flood { cover, map_side: side, marks: Marks.new(root, whole, cache_bytes) }
   prove every shelf: Shelf {
-    if pages_agree_with(shelf) and is_whole(shelf, root, side) {
-      search = Search { shelf, root, side, spot }
+    search = Search { shelf, root, side, spot }
+    if is_search_for(search, cover) {
       flood.can_take(search, cell) and has_node(search, root, whole)
     }
   } by {
-    reach.spot_is_reached(Search { shelf, root, side, spot })
+    if is_search_for(Search { shelf, root, side, spot }, cover) {
+      reach.spot_is_reached(Search { shelf, root, side, spot })
+    }
   }
 
   flood.enter(root, whole, cell, own_mark: root_mark, body_mark: root_mark + 1)
   prove every shelf: Shelf {
-    if pages_agree_with(shelf) and is_whole(shelf, root, side) {
+    if is_search_for(Search { shelf, root, side, spot }, cover) {
       flood.cells == Search { shelf, root, side, spot }.patch_cells()
     }
   } by {
@@ -65,7 +70,14 @@ pub fn around(root: Tree, side: Side, spot: Point, cache_bytes: Size = usual_cac
     patch_is_filled(search, flood.marks.leaves, flood.cells)
   }
 
-  Patch { cover, cells: flood.cells }
+  flood.cells
+}
+
+// The search is of the map that has been read, and its spot has this cover.
+spec fn is_search_for(search: Search, cover: Cover) -> Bool {
+  pages_agree_with(search.shelf)
+    and is_whole(search.shelf, search.root, search.side)
+    and search.cover_at(search.spot.x, search.spot.y) == cover
 }
 
 pub fn cover_of(root: Tree, whole: Square, cell: Rect) -> Cover {

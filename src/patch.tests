@@ -7,6 +7,11 @@ import ./painting
 
 with Pages, PageChanges = MemoryPages {}
 
+fn around(root: Tree, side: Side, spot: Point, cache_bytes: Size = usual_cache_bytes) -> Patch {
+  cover = cover_of(root, Square.whole(side), Rect.of_cell(spot))
+  Patch { cover, cells: cells_around(root, side, spot, cover, cache_bytes) }
+}
+
 fn with_box(take root: Tree, side: Side, cover: Cover, rect: Rect) -> Tree {
   Rect { left, top, right, bottom } = rect
   corners = points([(left, top), (right, top), (right, bottom), (left, bottom)])

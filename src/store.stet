@@ -84,20 +84,22 @@ Store is Pages {
   }
 }
 
-// A map that has been clipped to a parcel. The pages along the parcel's edge are its own.
-type Clipped { map: read Store, scratch: Scratch, root: Tree }
+// A map as a walk for one cover sees it, which has that cover only inside any parcel. The pages
+// along the parcel's edge are its own, and the rest are the map's.
+type View { map: read Store, scratch: Scratch, root: Tree }
 
-Clipped is Pages {
+View is Pages {
   fn read(self, number: u32) -> List<u8> { @scratch.page(number) else @map.read(number) }
 }
 
-fn Store.clip(self, parcel: Polygon, cover: Cover) -> Clipped {
+fn Store.view(self, parcel: Polygon?, cover: Cover) -> View {
   var scratch = Scratch(@header)
+  rings = parcel else return View { map: self, scratch, root: @header.root }
   root = with Pages = self, PageChanges = edit scratch {
-    painting.clip(@header.root, @header.side, parcel, cover)
+    painting.clip(@header.root, @header.side, rings, cover)
   }
 
-  Clipped { map: self, scratch, root }
+  View { map: self, scratch, root }
 }
 
 // The map's whole tree is on the shelf, and so is each page that has been loaded or saved.
@@ -173,32 +175,29 @@ pub fn Store.patch(self, spot: Point, parcel: Polygon?) -> Patch {
   }
 
   Header { side, root, .. } = @header
-  if parcel is some(rings) { @check_corners(rings) }
-  if not Square.whole(@header.side).rect().has(spot.x, spot.y) {
-    fail OffTheMap { point: spot, side }
+  @check_parcel(parcel)
+  whole = Square.whole(side)
+  if not whole.rect().has(spot.x, spot.y) { fail OffTheMap { point: spot, side } }
+  if parcel is some(rings) and not polygon.has_cell(rings, spot) {
+    fail OutsideParcel { cell: spot }
   }
 
-  rings = parcel else return with Pages = self { patch.around(root, side, spot) }
-  if not polygon.has_cell(rings, spot) { fail OutsideParcel { cell: spot } }
-
-  cover = with Pages = self {
-    patch.cover_of(root, Square.whole(@header.side), Rect.of_cell(spot))
-  }
-
-  clipped = @clip(rings, cover)
+  cover = with Pages = self { patch.cover_of(root, whole, Rect.of_cell(spot)) }
+  view = @view(parcel, cover)
   prove every shelf: Shelf {
     if @is_read_from(shelf) {
-      Search { shelf, root: clipped.root, side, spot }.patch_cells()
+      Search { shelf, root: view.root, side, spot }.patch_cells()
         == Search { shelf, root, side, spot, parcel }.patch_cells()
     }
   } by {
     reach.same_cells_same_patch(
-      Search { shelf, root: clipped.root, side, spot },
+      Search { shelf, root: view.root, side, spot },
       Search { shelf, root, side, spot, parcel },
     )
   }
 
-  with Pages = clipped { patch.around(clipped.root, side, spot) }
+  cells = with Pages = view { patch.cells_around(view.root, side, spot, cover) }
+  Patch { cover, cells }
 }
 
 pub fn Store.patches(self, cover: Cover, parcel: Polygon?) -> List<Extent> {
@@ -213,11 +212,9 @@ pub fn Store.patches(self, cover: Cover, parcel: Polygon?) -> List<Extent> {
     }
   }
 
-  Header { side, root, .. } = @header
-  rings = parcel else return with Pages = self { census.patches(root, side, cover) }
-  @check_corners(rings)
-  clipped = @clip(rings, cover)
-  with Pages = clipped { census.patches(clipped.root, side, cover) }
+  @check_parcel(parcel)
+  view = @view(parcel, cover)
+  with Pages = view { census.patches(view.root, @header.side, cover) }
 }
 
 pub fn Store.audit(self) -> Summary {
@@ -232,6 +229,10 @@ spec fn is_on_map(polygon: Polygon, side: Int) -> Bool {
 
 spec fn runs_off_map(parcel: Polygon?, side: Int) -> Bool {
   parcel is some(rings) and not is_on_map(rings, side)
+}
+
+fn Store.check_parcel(self, parcel: Polygon?) {
+  if parcel is some(rings) { @check_corners(rings) }
 }
 
 fn Store.check_corners(self, polygon: Polygon) {
