@@ -3,7 +3,6 @@
 import cli
 import io
 import system
-import unicode
 import ./census
 import ./cover { Areas, Cover }
 import ./grid { Point, Side }
@@ -13,17 +12,18 @@ import ./journal { DamagedJournal, ForeignJournal, MaybeSaved }
 import ./labels { Extent }
 import ./pages { Damaged, MapFull, PageSize, Pages }
 import ./polygon { Polygon, Ring }
+import ./ring_file { BadPolygon }
 import ./store { NoMap, OffTheMap, OutsideParcel, Store }
 import ./turns
 
 // Keeps a map of land cover in a folder. A point is X,Y, counted in cells from the northwest.
 type Command =
-  | create(map: cli.File, NewMap)                  // make a map that's all one cover
-  | paint(map: cli.File, cover: Cover, Boundary)   // give a polygon this cover
-  | area(map: cli.File, Region)                    // total each cover, in a region or in all
-  | patch(map: cli.File, cell: Point, Limit)       // measure the connected patch around a cell
-  | patches(map: cli.File, cover: Cover, Listing)  // list a cover's patches, largest first
-  | check(map: cli.File)                           // look for damage, and print the map's size
+  | create(map: cli.File, NewMap)                    // make a map that's all one cover
+  | paint(map: cli.File, cover: Cover, Boundary)     // give a polygon this cover
+  | area(map: cli.File, Region)                      // total each cover, in a region or in all
+  | patch(map: cli.File, cell: Point, ParcelOption)  // measure the connected patch around a cell
+  | patches(map: cli.File, cover: Cover, Listing)    // list a cover's patches, largest first
+  | check(map: cli.File)                             // look for damage, and print the map's size
 
 data NewMap {
   side: Side,                  // cells along each edge, a power of two
@@ -42,7 +42,7 @@ data Region {
   cell_size: CellSize?,     // give hectares, for cells that are N centimeters on a side
 } where corners.is_empty() or within is none, "give the corners or --within, and not both"
 
-data Limit {
+data ParcelOption {
   within: cli.FileOrDash?,  // keep to the parcel whose rings are in this file
 }
 
@@ -80,10 +80,8 @@ Region is cli.Cli {
   corners as "CORNERS", within as "--within FILE", cell_size as "--cell-cm N"
 }
 
-Limit is cli.Cli { within as "--within FILE" }
+ParcelOption is cli.Cli { within as "--within FILE" }
 Listing is cli.Cli { within as "--within FILE", at_least as "--at-least N" }
-
-type BadPolygon = not_a_point(position: Int) | not_closed(ring: Int) | too_few_corners
 
 // Queries never write. The commands create and paint are the only ways to change a file.
 claim never uses files except [files.read, turns.lock_to_query, store.create, store.paint]
@@ -118,7 +116,7 @@ fn run(command: Command) {
   }
 
   claim before print_patch(_, given, parcel) {
-    command is :patch(_, cell, limit) and given == cell and is_parcel_for(parcel, limit.within)
+    command is :patch(_, cell, option) and given == cell and is_parcel_for(parcel, option.within)
   }
 
   claim before print_patches(_, given, parcel, at_least) {
@@ -146,7 +144,7 @@ fn run(command: Command) {
     :paint(map, cover, boundary) => paint(map.path(), read_polygon(boundary), cover)
     :area(map, region) =>
       print_areas(map.path(), region.corners, read_parcel(region.within), region.cell_size)
-    :patch(map, cell, limit) => print_patch(map.path(), cell, read_parcel(limit.within))
+    :patch(map, cell, option) => print_patch(map.path(), cell, read_parcel(option.within))
     :patches(map, cover, listing) =>
       print_patches(map.path(), cover, read_parcel(listing.within), listing.at_least)
     :check(map) => print_summary(map.path())
@@ -157,51 +155,13 @@ fn read_polygon(boundary: Boundary) -> Polygon {
   claim if succeeds and boundary.file is none { result is [ring] and ring == boundary.corners }
 
   file = boundary.file else return [Ring.of(boundary.corners) else fail BadPolygon.too_few_corners]
-  read_closed_rings(io.reader_or_stdin(file.path()))
+  ring_file.read(io.reader_or_stdin(file.path()))
 }
 
 // This may wait for its input, so it comes before the map is opened.
 fn read_parcel(within: cli.FileOrDash?) -> Polygon? {
-  read_closed_rings(io.reader_or_stdin((try within).path()))
+  ring_file.read(io.reader_or_stdin((try within).path()))
 }
-
-fn read_closed_rings(take input: io.Reader) -> Polygon {
-  var rings = List<Ring>()
-  for corners in take read_rings(input) { rings.push(closed_ring(corners, rings.size + 1)) }
-
-  Polygon.of(rings) else fail BadPolygon.too_few_corners
-}
-
-// Coming back to its first corner is all that tells a whole ring from one that was cut short.
-fn closed_ring(take corners: List<Point>, number: Int) -> Ring {
-  if corners.size < 2 or corners.last() != corners.first() { fail BadPolygon.not_closed(number) }
-  if corners.size - 1 < 3 { fail BadPolygon.too_few_corners }
-  corners
-}
-
-// The corners have spaces or line breaks between them, and the rings have blank lines.
-fn read_rings(take input: io.Reader) -> List<List<Point>> {
-  var rings = List<List<Point>>(), starts_ring = true, position = 0
-  input.each_line(line => {
-    if is_blank(line) {
-      starts_ring = true
-      return
-    }
-
-    if starts_ring { rings.push([]) }
-    starts_ring = false
-    edit ring = rings[rings.size - 1]
-    for word in line.words() {
-      position += 1
-      ring.push(Point.read(word.utf8_lossy()) else fail BadPolygon.not_a_point(position))
-    }
-  })
-
-  rings
-}
-
-// A spreadsheet saves an empty row as a comma.
-fn is_blank(line: [u8]) -> Bool { line.utf8() is some(text) and unicode.trim(text) is "" | "," }
 
 fn paint(folder: Path, polygon: Polygon, cover: Cover) {
   // It only reports a polygon that has been committed, and prints that paint's own count.
