@@ -1,4 +1,5 @@
 // Turns counts of cells into hectares, to two decimal places.
+import ./cover { Areas, Cover }
 import ./grid { max_side }
 
 type Centimeters = Int where 1 <= it <= 10_000
@@ -48,10 +49,51 @@ pub fn figure(cells: Int, size: CellSize) -> Text {
   // It's the nearest figure, and the larger one if two are as near.
   claim exact - 500_000 < square_cm_read(result) <= exact + 500_000
 
-  // Nobody is told of 100 square meters that aren't there, or loses as many that are.
-  claim (square_cm_read(result) - exact).abs() < 100 * 10_000
-
   written(nearest_hundredths(square_cm(cells, size)))
+}
+
+// One cover's figure. The four covers' figures add up to the figure for their total.
+pub fn shared_figure(areas: Areas, cover: Cover, size: CellSize) -> Text {
+  require could_be_on_a_map(areas)
+  claim has_two_places(result)
+
+  // No figure is off by 100 square meters. So one that needs no rounding, such as 0, is exact.
+  claim (square_cm_read(result) - areas.of(cover) * size.cm * size.cm).abs() < 100 * 10_000
+
+  written(share(areas, cover, size))
+}
+
+fn could_be_on_a_map(areas: Areas) -> Bool {
+  Cover.all.all(cover => 0 <= areas.of(cover) <= max_side * max_side)
+}
+
+// A funder who checks the sum gets the total that's printed.
+pub proof fn shared_figures_add_up(areas: Areas, size: CellSize) {
+  require could_be_on_a_map(areas)
+  claim square_cm_read(shared_figure(areas, :meadow, size))
+      + square_cm_read(shared_figure(areas, :woodland, size))
+      + square_cm_read(shared_figure(areas, :wetland, size))
+      + square_cm_read(shared_figure(areas, :scrub, size))
+    == square_cm_read(figure(areas.meadow + areas.woodland + areas.wetland + areas.scrub, size))
+
+  lost = losses(areas, size)
+  prove Int(is_rounded_up(lost, :meadow))
+      + Int(is_rounded_up(lost, :woodland))
+      + Int(is_rounded_up(lost, :wetland))
+      + Int(is_rounded_up(lost, :scrub))
+    == nearest_hundredths(lost.total())
+}
+
+// Each figure that's rounded up comes ahead of each that isn't.
+pub proof fn largest_losses_are_rounded_up(areas: Areas, up: Cover, down: Cover, size: CellSize) {
+  require could_be_on_a_map(areas)
+
+  spec raised = areas.of(up) * size.cm * size.cm
+  spec kept = areas.of(down) * size.cm * size.cm
+  claim if square_cm_read(shared_figure(areas, up, size)) > raised
+      and square_cm_read(shared_figure(areas, down, size)) <= kept {
+    is_ahead(raised, Int(up), kept, Int(down))
+  }
 }
 
 // Whether an area loses more than another by being rounded down, or as much and is on an earlier
@@ -59,40 +101,6 @@ pub fn figure(cells: Int, size: CellSize) -> Text {
 spec fn is_ahead(area: Int, line: Int, other: Int, other_line: Int) -> Bool {
   (lost, other_lost) = (area % 1_000_000, other % 1_000_000)
   lost > other_lost or (lost == other_lost and line < other_line)
-}
-
-// The figures for four counts, which add up to the figure for their sum.
-pub fn shared_figures(cells: [Int; 4], size: CellSize) -> [Text; 4] {
-  require every count in cells { 0 <= count <= max_side * max_side }
-  claim every text in result { has_two_places(text) }
-
-  // A funder who checks the sum gets the total that's printed.
-  claim square_cm_read(result[0])
-      + square_cm_read(result[1])
-      + square_cm_read(result[2])
-      + square_cm_read(result[3])
-    == square_cm_read(figure(cells[0] + cells[1] + cells[2] + cells[3], size))
-
-  // No figure is off by 100 square meters. So one that needs no rounding, such as 0, is exact.
-  claim every at in 0..4 {
-    (square_cm_read(result[at]) - cells[at] * size.cm * size.cm).abs() < 100 * 10_000
-  }
-
-  // Each figure that's rounded up comes ahead of each that isn't.
-  claim every up in 0..4, down in 0..4 {
-    (raised, kept) = (cells[up] * size.cm * size.cm, cells[down] * size.cm * size.cm)
-    if square_cm_read(result[up]) > raised and square_cm_read(result[down]) <= kept {
-      is_ahead(raised, up, kept, down)
-    }
-  }
-
-  shares = share_out([
-    square_cm(cells[0], size),
-    square_cm(cells[1], size),
-    square_cm(cells[2], size),
-    square_cm(cells[3], size),
-  ])
-  [written(shares[0]), written(shares[1]), written(shares[2]), written(shares[3])]
 }
 
 // On the largest map, even the hundredths are too many for an Int.
@@ -104,27 +112,29 @@ fn nearest_hundredths(exact: Large) -> Large {
   exact.div_round(square_cm_per_hundredth, :half_up) else never
 }
 
-// Rounds each area down to hundredths, and gives one more to each of those that lost most, until
-// they add up to the rounded total.
-fn share_out(exact: [Large; 4]) -> [Large; 4] {
-  claim result[0] + result[1] + result[2] + result[3]
-    == (exact[0] + exact[1] + exact[2] + exact[3] + 500_000) / 1_000_000
-  claim every at in 0..4 { (result[at] * 1_000_000 - exact[at]).abs() < 1_000_000 }
-  claim every up in 0..4, down in 0..4 {
-    if result[up] * 1_000_000 > exact[up] and result[down] * 1_000_000 <= exact[down] {
-      is_ahead(exact[up], up, exact[down], down)
-    }
-  }
-
-  [share(exact, 0), share(exact, 1), share(exact, 2), share(exact, 3)]
+// A cover's hundredths. Each cover is rounded down, and those that lost most get one more each,
+// until they add up to the rounded total.
+fn share(areas: Areas, cover: Cover, size: CellSize) -> Large {
+  rounded_down = square_cm(areas.of(cover), size) / square_cm_per_hundredth
+  rounded_down + Int(is_rounded_up(losses(areas, size), cover))
 }
 
-fn share(exact: [Large; 4], at: Int) -> Large {
-  lost = exact.map(area => area % square_cm_per_hundredth)
-  missing = nearest_hundredths(lost[0] + lost[1] + lost[2] + lost[3])
-  ahead =
-    [0, 1, 2, 3].count(other => lost[other] > lost[at] or (lost[other] == lost[at] and other < at))
-  exact[at] / square_cm_per_hundredth + Int(ahead < missing)
+// The square centimeters that each cover loses by being rounded down.
+fn losses(areas: Areas, size: CellSize) -> Areas {
+  Areas {
+    meadow: Int(square_cm(areas.meadow, size) % square_cm_per_hundredth),
+    woodland: Int(square_cm(areas.woodland, size) % square_cm_per_hundredth),
+    wetland: Int(square_cm(areas.wetland, size) % square_cm_per_hundredth),
+    scrub: Int(square_cm(areas.scrub, size) % square_cm_per_hundredth),
+  }
+}
+
+fn is_rounded_up(lost: Areas, cover: Cover) -> Bool {
+  own = lost.of(cover)
+  ahead = Cover.all.count(
+    other => lost.of(other) > own or (lost.of(other) == own and Int(other) < Int(cover))
+  )
+  ahead < nearest_hundredths(lost.total())
 }
 
 // decimal.text would write the same, but it has no claims about its digits.

@@ -36,6 +36,11 @@ test "any figure is the one that's worked out on paper" (cells: Cells, size: Cel
   }
 }
 
+fn shared_figures(counts: [Int; 4], size: CellSize) -> List<Text> {
+  [meadow, woodland, wetland, scrub] = counts
+  Cover.all.map(cover => shared_figure(Areas { meadow, woodland, wetland, scrub }, cover, size))
+}
+
 test "the missing hundredths go to those that lost most, and then to the earlier" {
   for (cells, expected) in [
     ([12_500_000, 12_500_000, 12_500_000, 12_500_000], "0.13 0.13 0.12 0.12"),
@@ -54,6 +59,6 @@ test "any four figures are the model's" (cells: [Quarter; 4], size: CellSize) {
   [a, b, c, d] = cells
   most = 1 << 58
   for counts in [[Int(a), b, c, d], [most - a, most - b, most - c, most - d]] {
-    expect shared_figures(counts, size)[..] == model.shared_hectares(counts, size.cm)
+    expect shared_figures(counts, size) == model.shared_hectares(counts, size.cm)
   }
 }

@@ -218,38 +218,43 @@ fn print_totals(areas: Areas, cell_size: CellSize?) {
   claim Console.print.calls.size == 5
   claim before Console.print(line) {
     match Console.print.calls.size {
-      0 => line == "meadow {amounts(areas, cell_size)[0]}"
-      1 => line == "woodland {amounts(areas, cell_size)[1]}"
-      2 => line == "wetland {amounts(areas, cell_size)[2]}"
-      3 => line == "scrub {amounts(areas, cell_size)[3]}"
-      else => line == "total {amounts(areas, cell_size)[4]}"
+      0 => line == "meadow {cover_amount(areas, :meadow, cell_size)}"
+      1 => line == "woodland {cover_amount(areas, :woodland, cell_size)}"
+      2 => line == "wetland {cover_amount(areas, :wetland, cell_size)}"
+      3 => line == "scrub {cover_amount(areas, :scrub, cell_size)}"
+      else => line == "total {total_amount(areas, cell_size)}"
     }
   }
 
-  shown = amounts(areas, cell_size)
-  for at, cover in Cover.all { Console.print("{cover.name} {shown[at]}") }
-  Console.print("total {shown[4]}")
+  for cover in Cover.all {
+    Console.print("{cover.name} {cover_amount(areas, cover, cell_size)}")
+  }
+
+  Console.print("total {total_amount(areas, cell_size)}")
 }
 
-// Each cover's amount, and then the total.
-fn amounts(areas: Areas, cell_size: CellSize?) -> [Text; 5] {
-  spec counts = [areas.meadow, areas.woodland, areas.wetland, areas.scrub]
+fn cover_amount(areas: Areas, cover: Cover, cell_size: CellSize?) -> Text {
+  spec cells = match cover {
+    :meadow => areas.meadow
+    :woodland => areas.woodland
+    :wetland => areas.wetland
+    :scrub => areas.scrub
+  }
+
+  claim if cell_size is none { result == "{cells}" }
+  claim if cell_size is some(size) { result == "{hectares.shared_figure(areas, cover, size)} ha" }
+
+  size = cell_size else return "{areas.of(cover)}"
+  "{hectares.shared_figure(areas, cover, size)} ha"
+}
+
+fn total_amount(areas: Areas, cell_size: CellSize?) -> Text {
   spec sum = areas.meadow + areas.woodland + areas.wetland + areas.scrub
-  claim if cell_size is none {
-    result[4] == "{sum}" and every at in 0..4 { result[at] == "{counts[at]}" }
-  }
+  claim if cell_size is none { result == "{sum}" }
+  claim if cell_size is some(size) { result == "{hectares.figure(sum, size)} ha" }
 
-  claim if cell_size is some(size) {
-    result[4] == "{hectares.figure(sum, size)} ha" and every at in 0..4 {
-      result[at] == "{hectares.shared_figures(counts, size)[at]} ha"
-    }
-  }
-
-  Areas { meadow, woodland, wetland, scrub } = areas
-  size = cell_size else return ["{meadow}", "{woodland}", "{wetland}", "{scrub}", "{areas.total()}"]
-
-  [a, b, c, d] = hectares.shared_figures([meadow, woodland, wetland, scrub], size)
-  ["{a} ha", "{b} ha", "{c} ha", "{d} ha", "{hectares.figure(areas.total(), size)} ha"]
+  size = cell_size else return "{areas.total()}"
+  "{hectares.figure(areas.total(), size)} ha"
 }
 
 fn print_patch(folder: Path, cell: Point, parcel: Polygon?) {
