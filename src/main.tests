@@ -1,10 +1,10 @@
 // These tests run the real main on a simulated machine, through an ordinary day's work. Those in
 // end_to_end/ do the same for one rule each.
 import server/scenarios { run_command, write_file }
-import ./end_to_end/helpers/commands { expect_refusal, failure, off_the_map, output, totals }
 import ./end_to_end/helpers/maps {
   Edit, expect_same_as, make_busy_map, pages_file, paint_map_and_model,
 }
+import ./end_to_end/helpers/outputs { expect_refusal, failure, off_the_map, output, totals }
 import ./model { Grid, scattered_strokes }
 
 // Every test has the parcel `field`, which has a hole, and fits on a map of 64 cells a side.

@@ -29,7 +29,7 @@ import ./transaction { Transaction }
 import ./tree { Tree }
 import ./turns
 
-// A map that's open. No other run can change it until this is dropped.
+// A map that's open. No other run can change it until this is closed or dropped.
 pub type Store { _lock: io.Lock, file: io.File, pending: Journal?, pub readonly header: Header }
 
 pub data NoMap { folder: Text }
@@ -61,6 +61,9 @@ pub fn open(path: Path) -> Store {
   folder = io.Folder.open_to_read(path)
   open_locked(folder, turns.lock_to_query(folder, folder.open(pages_name)))
 }
+
+// Lets other runs have the map.
+pub fn Store.close(take self) { _ = take self }
 
 fn expect_map(path: Path) {
   if not io.exists("{path}/{pages_name}") { fail NoMap { folder: path.display() } }

@@ -3,9 +3,9 @@ import io
 import sim
 import server/scenarios { check_concurrent, main_host, run_command, write_file }
 import /src/main { with_tool }
-import ./helpers/commands { output }
 import ./helpers/interrupted { leave_journal, paint_into_journal }
 import ./helpers/maps { Edit, file_names, files_in, make_busy_map, queries }
+import ./helpers/outputs { output }
 
 fn put_files(folder: Str, files: [List<u8>?]) {
   for at, name in file_names {

@@ -5,12 +5,12 @@ import server/scenarios {
   write_file,
 }
 import /src/main { with_tool }
-import ./helpers/commands { changed_to, failure, output, totals }
 import ./helpers/interrupted { Progress, leave_journal }
 import ./helpers/maps {
   Edit, after_grow, after_grow_and_touch, after_touch, checked_areas, files_in, make_busy_map,
   pages_file, queries,
 }
+import ./helpers/outputs { changed_to, failure, output, totals }
 
 const advice = "the polygon may have been saved, so run the same paint again"
 

@@ -2,8 +2,8 @@
 import server/scenarios { CommandResult, read_file_bytes, run_command, write_file }
 import /src/golden { golden_pages_after }
 import /src/main { with_tool }
-import ./helpers/commands { damaged_page, output, totals }
 import ./helpers/maps { make_busy_map, pages_file, queries }
+import ./helpers/outputs { damaged_page, output, totals }
 
 test "a page that's damaged, out of date or cut off gives an error or the right answer"
     with scenarios {

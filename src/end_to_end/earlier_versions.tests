@@ -8,12 +8,12 @@ import /src/header
 import /src/main { with_tool }
 import /src/model { Grid }
 import /src/tree { PageRef }
-import ./helpers/commands { output, paint_command }
 import ./helpers/interrupted {
   apply_journal, expect_damaged_journal, foreign_journal, paint_into_journal, record_history,
   varied_history,
 }
 import ./helpers/maps { Edit, expect_same_as, files_in, journal_file, paint_map_and_model, queries }
+import ./helpers/outputs { output, paint_command }
 
 // The journal that that version would have written in place of this one.
 fn unsigned(journal: [u8]) -> List<u8> {

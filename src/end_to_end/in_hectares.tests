@@ -4,8 +4,8 @@ import /src/cover { Cover }
 import /src/hectares { CellSize }
 import /src/main { with_tool }
 import /src/model { scattered_parcel }
-import ./helpers/commands { changed_to, expect_refusal, output, totals, write_rings }
 import ./helpers/maps { make_scattered_map }
+import ./helpers/outputs { changed_to, expect_refusal, output, totals, write_rings }
 
 fn in_hectares(meadow: Str, woodland: Str, wetland: Str, scrub: Str, total: Str) -> Text {
   "meadow {meadow} ha\nwoodland {woodland} ha\nwetland {wetland} ha\nscrub {scrub} ha\n"

@@ -4,7 +4,6 @@ import /src/cover { Cover }
 import /src/golden { golden_journal, golden_pages }
 import /src/main { with_tool }
 import /src/model { scattered_strokes }
-import ./helpers/commands { failure, output, paint_command, totals }
 import ./helpers/interrupted {
   expect_damaged_journal, foreign_journal, leave_journal, paint_into_journal, record_history,
   varied_history,
@@ -12,6 +11,7 @@ import ./helpers/interrupted {
 import ./helpers/maps {
   Edit, after_grow_and_touch, checked_areas, journal_file, pages_file, queries,
 }
+import ./helpers/outputs { failure, output, paint_command, totals }
 
 // What a disk leaves if it loses the write of one block, and keeps an earlier journal's there.
 fn with_stale_block(journal: [u8], earlier: [u8], at: Int, size: Int) -> List<u8> {

@@ -2,8 +2,8 @@
 import server/scenarios { run_command }
 import /src/main { with_tool }
 import /src/model
-import ./helpers/commands { expect_refusal, off_the_map, output, totals, write_rings }
 import ./helpers/maps { pages_file }
+import ./helpers/outputs { expect_refusal, off_the_map, output, totals, write_rings }
 
 test "a corner past any edge is refused, and nothing is clipped" with scenarios {
   with_tool(() => {

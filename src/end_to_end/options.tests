@@ -1,8 +1,8 @@
 // An option that's given twice is refused.
 import server/scenarios { main_host, write_file }
 import /src/main { with_tool }
-import ./helpers/commands { expect_refusal, output }
 import ./helpers/maps { files_in, pages_file }
+import ./helpers/outputs { expect_refusal, output }
 
 test "an option that's given twice is refused, and nothing is painted" with scenarios {
   with_tool(() => {

@@ -4,10 +4,10 @@ import /src/cover { Cover }
 import /src/grid { Point }
 import /src/main { with_tool }
 import /src/model { Spot, scattered_parcel, scattered_strokes }
-import ./helpers/commands {
+import ./helpers/maps { holed_parcel, make_preserve, make_scattered_map, pages_file }
+import ./helpers/outputs {
   damaged_page, expect_refusal, failure, off_the_map, output, totals, write_rings,
 }
-import ./helpers/maps { holed_parcel, make_preserve, make_scattered_map, pages_file }
 
 const parcel_queries: List<Text> = ["area m", "patch m 1,1", "patches m meadow"]
 

@@ -4,8 +4,8 @@ import /src/cover { Cover }
 import /src/labels { Extent }
 import /src/main { with_tool }
 import /src/model { scattered_parcel }
-import ./helpers/commands { expect_refusal, not_closed, output, write_rings }
 import ./helpers/maps { holed_parcel, make_preserve, make_scattered_map }
+import ./helpers/outputs { expect_refusal, not_closed, output, write_rings }
 
 fn lines(all: [Str]) -> Text { all.map(line => "{line}\n").join("") }
 

@@ -4,11 +4,11 @@ import /src/grid { Point }
 import /src/main { with_tool }
 import /src/model { small_side }
 import /src/store
-import ./helpers/commands {
+import ./helpers/maps { files_in, pages_file }
+import ./helpers/outputs {
   changed_to, expect_refusal, not_a_point, not_closed, off_the_map, output, ring_text,
   too_few_corners, totals,
 }
-import ./helpers/maps { files_in, pages_file }
 
 const wood_with_ponds = """
   0,0 60,0 60,60 0,60 0,0

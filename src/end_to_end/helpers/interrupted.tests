@@ -5,8 +5,8 @@ import server/scenarios {
 import /src/cover { Cover }
 import /src/grid
 import /src/model { scattered_strokes }
-import ./commands { expect_refusal, failure, output, paint_command }
 import ./maps { Edit, files_in, journal_file, make_busy_map, pages_file, queries }
+import ./outputs { expect_refusal, failure, output, paint_command }
 
 // How far a paint got with copying its journal into place.
 pub type Progress = not_begun | halfway | not_synced

@@ -3,7 +3,7 @@ import server/scenarios { CommandResult, read_file_bytes, run_command, write_fil
 import /src/cover { Cover }
 import /src/grid
 import /src/model { Grid, Stroke, scattered_strokes }
-import ./commands { changed_to, output, paint_command, totals }
+import ./outputs { changed_to, output, paint_command, totals }
 
 pub const file_names: List<Text> = ["pages", "journal", "journal.draft"]
 
