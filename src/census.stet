@@ -8,10 +8,10 @@ part proofs/census
 import ./cover { Cover }
 import ./frontier { Frontier }
 import ./grid { Point, Rect, Side, Square }
-import ./ground { Shelf, cover_at, is_whole, pages_agree_with }
+import ./ground { cover_at, is_whole, pages_agree_with }
 import ./labels { Extent, Labels, same_cells_same_extent }
 import ./pages
-import ./reach { Land, Search }
+import ./reach { Land }
 import ./tree { Quad, Tree }
 
 type Sweep {

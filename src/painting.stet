@@ -6,7 +6,7 @@
 part proofs/painting
 
 import ./cover { Cover }
-import ./grid { Point, Side, Square }
+import ./grid { Side, Square }
 import ./ground { Shelf, cover_at, is_whole, pages_agree_with }
 import ./pages { PageChanges }
 import ./polygon { Coverage, Outline, Polygon, Ring, is_inside }

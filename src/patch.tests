@@ -1,7 +1,7 @@
 import random
 import ./grid { max_side }
 import ./memory_pages { MemoryPages, paint_both, speckled_map }
-import ./model { Grid, points, scattered_strokes }
+import ./model { points, scattered_strokes }
 import ./pages { PageChanges, Pages }
 import ./painting
 
