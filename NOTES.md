@@ -45,20 +45,29 @@
 - A cell whose center is exactly on an edge belongs to the polygon to the east of that edge, so two
   polygons that share an edge leave no gap and don't overlap.
 - A ring may cross itself. Ground that it encloses an even number of times is outside it.
-- A ring of just one corner doesn't repeat it, so it's refused as not closed.
-- A blank line may have any of Unicode's white space, also around its comma. `,,` isn't blank.
+- Corners on the command line are one ring, which needn't be closed. In a file, a ring of just one
+  corner doesn't repeat it, so it's refused as not closed.
+- A blank line may have any of Unicode's white space, and one comma, as a spreadsheet's empty row
+  does. `,,` isn't blank.
 - `corner N must be X,Y` counts the corners from the start of the input, through all its rings.
 - Mistakes are reported in this order: one in an option, one in a file of rings, a map that can't be
   opened, the first corner given that's off the map, and a cell that's off the map or outside the
   parcel.
+- An option that's given twice is refused even with the same value, and so are corners that are
+  given with `--from` or `--within`.
 - `--at-least` and `--cell-cm` take only digits, as a corner does, with any leading zeros.
-  `--at-least` has no upper limit.
+  `--at-least` starts at 1, and has no upper limit.
+
+### Reports
+- A patch's first cell is the westernmost of its northernmost row. Patches of the same size are
+  listed by first cell: north first, then west.
+- The total in hectares is rounded from its exact count, with a half going up. Each cover is rounded
+  down, and the hundredths that are still missing go one each to the covers that lost most, with
+  ties to the earlier line.
 - A cover with less than 0.01 hectare may be `0.00 ha`, like one with no cells, or `0.01 ha`. That
   depends on the other covers, so the same ground's figure can differ by 0.01 between two reports.
 
 ### Files
-- A new map is all one cover: meadow, unless its maker chooses another.
-- A map is a square whose side is a power of two. Land of another shape takes a corner of one.
 - The file doesn't shrink. Freed pages stay in it until a later paint needs them.
 - A paint needs room for a second copy of the pages that it writes, until it ends.
 - If a polygon reaches the journal but the disk is too full to copy it into place, it counts as
