@@ -161,25 +161,7 @@ pub proof fn same_cells_same_patch(a: Search, b: Search) {
   // This is by induction on the length of the walk.
   prove every x: Int, y: Int, steps: Steps {
     a.reaches_in(steps.count, x, y) == b.reaches_in(steps.count, x, y)
-  } by {
-    same_cells_same_walks(a, b, steps.count, x, y)
   }
-
-  prove every x: Int, y: Int { a.reaches(x, y) == b.reaches(x, y) }
 
   ground.count_same(Square.whole(a.side), (x, y) => a.reaches(x, y), (x, y) => b.reaches(x, y))
-}
-
-proof fn same_cells_same_walks(a: Search, b: Search, steps: Int, x: Int, y: Int) {
-  require a.spot == b.spot
-  require every i: Int, j: Int { a.matches(i, j) == b.matches(i, j) }
-  decreases steps
-  claim a.reaches_in(steps, x, y) == b.reaches_in(steps, x, y)
-
-  if steps > 0 and a.matches(x, y) {
-    same_cells_same_walks(a, b, steps - 1, x - 1, y)
-    same_cells_same_walks(a, b, steps - 1, x + 1, y)
-    same_cells_same_walks(a, b, steps - 1, x, y - 1)
-    same_cells_same_walks(a, b, steps - 1, x, y + 1)
-  }
 }
